@@ -10,3 +10,6 @@ pub const frame_size = 32
 
 // The levels that the buzzer should imitate, one for each pulse.
 pub type Frame = [i16; frame_size]
+
+// A word for each frame, with its first pulse in the highest bit. A set bit turns the buzzer on.
+pub type Train = List<u32>

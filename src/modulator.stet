@@ -1,0 +1,51 @@
+// One modulator in a plain loop. This defines the pulses and the score of every setting.
+import ./hearing { Ear, Filter }
+import ./pulses { Frame, Train, full_swing }
+import ./shaping { Feedback, max_order }
+
+// This is never NaN, so any two scores can be compared.
+pub type Score = F64 where it >= 0.0
+
+pub data Outcome {
+  pulses: Train,
+  // The sum of the squares of the error, as the hearing filter passes it. The error comes from the
+  // levels and the pulses alone, so it's finite even if the integrators overflow.
+  score: Score,
+  // Whether the integrators had run away at the end of some frame.
+  is_unstable: Bool,
+}
+
+// A loop that's in control drives its comparator by a few full swings at most.
+pub const runaway_drive: F32 = 1000.0 * full_swing
+
+pub fn run_alone(frames: [Frame], feedback: Feedback, filter: Filter) -> Outcome {
+  var sums = [F32(0); max_order], ear = Ear {}
+  var pulses = List<u32>(), score = 0.0, is_unstable = false
+  for frame in frames {
+    // An F32 would lose small terms over a whole sound, so it only adds up one frame.
+    var word = u32(0), energy = F32(0), drive = F32(0)
+    for level in frame {
+      drive = F32(level)
+      for at in reverse 0..max_order { drive = feedback.weights[at].mul_add(sums[at], drive) }
+      is_on = drive > 0.0
+      word = (word <<% 1) | (if is_on { 1 } else { 0 })
+
+      error = F32(level) - (if is_on { full_swing } else { -full_swing })
+      sums = [
+        (-feedback.resonance).mul_add(sums[1], sums[0]) + error,
+        sums[1] + sums[0],
+        sums[2] + sums[1],
+        sums[3] + sums[2],
+      ]
+
+      heard = ear.hear(filter, error)
+      energy = heard.mul_add(heard, energy)
+    }
+
+    pulses.push(word)
+    score += F64(energy)
+    if drive.is_nan() or drive.abs() > runaway_drive { is_unstable = true }
+  }
+
+  Outcome { pulses, score, is_unstable }
+}

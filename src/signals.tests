@@ -1,0 +1,16 @@
+// Signals that several modules' tests share.
+import math { tau }
+import ./pulses { Frame, frame_size }
+
+pub const test_rate = 384_000
+
+// A tone at the test rate, whose peak is `volume` times the full swing.
+pub fn tone(hz: F64, volume: F64, frame_count: Size) -> List<Frame> {
+  var frames = List.filled(frame_count, [i16(0); frame_size])
+  for at in 0..frame_count * frame_size {
+    level = 32_767.0 * volume * (tau * hz * F64(at) / F64(test_rate)).sin()
+    frames[at / frame_size][at % frame_size] = i16(level.round().to_int() else panic("not finite"))
+  }
+
+  frames
+}
