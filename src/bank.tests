@@ -1,0 +1,48 @@
+import ./shaping { Setting, Shaper, shapers }
+import ./signals { test_rate, tone }
+
+fn real_feedbacks(rate: PulseRate) -> List<Feedback> {
+  shapers().map(shaper => Setting.shaped(shaper).feedback(rate))
+}
+
+fn expect_same_as_alone(frames: [Frame], feedbacks: [Feedback], rate: PulseRate) {
+  filter = Filter(rate)
+  alone = feedbacks.map(feedback => run_alone(frames, feedback, filter))
+  expect run_together(frames, feedbacks, rate) == alone
+}
+
+test "each lane matches a plain loop, however full the last vector is" {
+  set_max_claim_steps(50_000_000)
+  feedbacks = real_feedbacks(test_rate)
+  count = each(0, 1, 15, 16, 17, 47)
+  expect_same_as_alone(tone(700.0, 0.6, each(0, 1, 60)), feedbacks[..count], test_rate)
+}
+
+test "the real settings match on any levels, at any rate" (frames: [Frame; 3], rate: PulseRate) {
+  expect_same_as_alone(frames, real_feedbacks(rate), rate)
+}
+
+test "any weights match" (frames: [Frame; 3], feedbacks: List<Feedback>, rate: PulseRate) {
+  expect_same_as_alone(frames, feedbacks, rate)
+}
+
+test "a modulator isn't spoiled by neighbors that run away, overflow or turn to NaN" {
+  wild = each(
+    Setting.shaped(Shaper { order: 4, strength: 3.0 }).feedback(test_rate),
+    Feedback { weights: [F32.max_value(); 4] },
+    Feedback { weights: [1.0; 4], resonance: F32.infinity() },
+    Feedback { weights: [F32.nan(); 4] },
+  )
+  tame = Setting.shaped(Shaper { order: 2, strength: 1.0 }).feedback(test_rate)
+  lane = each(0, 7, 15, 16)
+  var feedbacks = List.filled(20, wild)
+  feedbacks[lane] = tame
+
+  frames = tone(700.0, 0.6, 30)
+  outcomes = run_together(frames, feedbacks, test_rate)
+  expect outcomes[lane] == run_alone(frames, tame, Filter(test_rate))
+  for at, outcome in outcomes {
+    expect outcome.is_unstable == (at != lane)
+    expect outcome.score.is_finite()
+  }
+}
