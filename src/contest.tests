@@ -1,0 +1,29 @@
+import ./hearing { Filter }
+import ./modulator { run_alone }
+import ./signals { test_rate, tone }
+
+test "each entry has its own setting's outcome, and a stable shaper wins on a tone" {
+  set_max_claim_steps(50_000_000)
+  frames = tone(700.0, 0.5, 50)
+  results = hold(frames, shaping.shapers(), test_rate)
+  for entry in results.entries {
+    expect entry.outcome == run_alone(frames, entry.setting.feedback(test_rate), Filter(test_rate))
+  }
+
+  expect results.entries.any(entry => entry.outcome.is_unstable)
+  expect results.winner().setting is :shaped(_) and not results.winner().outcome.is_unstable
+}
+
+test "thresholding wins when it's alone" {
+  expect hold(tone(700.0, 0.5, 5), [], test_rate).winner().setting == :thresholding
+}
+
+test "thresholding wins on a square wave at full swing, which it plays perfectly" {
+  set_max_claim_steps(50_000_000)
+  frames = List.filled_by(20, at => [i16(if at % 4 < 2 { 32_767 } else { -32_767 }); 32])
+  expect hold(frames, shaping.shapers(), test_rate).winner().setting == :thresholding
+}
+
+test "when every score ties, thresholding wins" {
+  expect hold([], shaping.shapers(), test_rate).winner().setting == :thresholding
+}
