@@ -1,0 +1,130 @@
+// Reads and writes WAV files.
+import cursor
+import ./sound { SampleRate, Sound }
+
+pub table Problem | message: LogLine {
+  not_wav         | "it isn't a WAV file"
+  cut_short       | "it ends too soon"
+  damaged         | "its format is missing, or doesn't fit its samples"
+  unsupported     | "its samples aren't integers of 8 to 32 bits, or floats"
+  bad_rate        | "its sample rate isn't from 1,000 to 1,000,000"
+  bad_sample      | "a sample is too large, or isn't a number"
+}
+
+table Encoding | size: Size {
+  unsigned8    | 1
+  signed16     | 2
+  signed24     | 3
+  signed32     | 4
+  float32      | 4
+  float64      | 8
+}
+
+type Format { encoding: Encoding, channels: u16, rate: SampleRate } where channels > 0
+
+const integer_tag = 1
+const float_tag = 3
+const extensible_tag = 0xfffe
+
+// A program that writes to a pipe can't go back to fill in the size, and leaves this.
+const unknown_size = 0xffff_ffff
+
+// Mixes all of the file's channels into one.
+pub fn decode(file: [u8]) -> Sound {
+  claim never panics
+  claim if succeeds {
+    every sample in result.samples { sample.is_finite() }
+  }
+
+  if file.size < 12 or not file.starts_with("RIFF") or not file[8..].starts_with("WAVE") {
+    fail Problem.not_wav
+  }
+
+  read_chunks(file[12..]) catch cursor.Error(_) { fail Problem.cut_short }
+}
+
+fn read_chunks(chunks: [u8]) -> Sound {
+  var input = cursor.new(chunks), format: Format? = none
+  loop {
+    name = input.bytes(4)
+    size = input.le32()
+    if name == "data".bytes {
+      samples = if size == unknown_size { input.rest } else { input.bytes(size) }
+      return read_samples(samples, format else fail Problem.damaged)
+    }
+
+    body = input.bytes(size)
+    if name == "fmt ".bytes { format = read_format(body) }
+    _ = input.bytes(size % 2)  // Chunks are padded to an even size.
+  }
+}
+
+fn read_format(chunk: [u8]) -> Format {
+  if chunk.size < 16 { fail Problem.damaged }
+  var tag = chunk.load_le16(0)
+  if tag == extensible_tag { tag = chunk.le16(24) else fail Problem.damaged }
+  encoding = find_encoding(tag, bits: chunk.load_le16(14)) else fail Problem.unsupported
+  channels = chunk.load_le16(2)
+  rate = SampleRate.of(chunk.load_le32(4)) else fail Problem.bad_rate
+  block_size = chunk.load_le16(12)
+  if channels == 0 or block_size != channels * encoding.size { fail Problem.damaged }
+  Format { encoding, channels, rate }
+}
+
+table find_encoding(tag: u16, bits: u16) -> Encoding? {
+  wav.integer_tag | 8  => :unsigned8
+  wav.integer_tag | 16 => :signed16
+  wav.integer_tag | 24 => :signed24
+  wav.integer_tag | 32 => :signed32
+  wav.float_tag   | 32 => :float32
+  wav.float_tag   | 64 => :float64
+  _               | _  => none
+}
+
+fn read_samples(chunk: [u8], format: Format) -> Sound {
+  block_size = format.channels * format.encoding.size
+  if chunk.size % block_size != 0 { fail Problem.damaged }
+  var input = cursor.new(chunk), samples = List<F32>()
+  for _ in 0..chunk.size / block_size {
+    var total = 0.0
+    for _ in 0..format.channels { total += read_sample(edit input, format.encoding) }
+    sample = F32(total / F64(format.channels))
+    if not sample.is_finite() { fail Problem.bad_sample }
+    samples.push(sample)
+  }
+
+  Sound { rate: format.rate, samples }
+}
+
+fn read_sample(edit input: cursor.Cursor, encoding: Encoding) -> F64 {
+  match encoding {
+    :unsigned8 => (F64(input.u8()) - 128.0) / 128.0
+    :signed16 => F64(i16.wrap(input.le16())) / 32_768.0
+    :signed24 => F64(i32.wrap(input.le24() <<% 8)) / 2_147_483_648.0
+    :signed32 => F64(i32.wrap(input.le32())) / 2_147_483_648.0
+    :float32 => F64(F32.from_bits(input.le32()))
+    :float64 => F64.from_bits(input.le64())
+  }
+}
+
+// Writes one channel of 16-bit samples, and clips any that are beyond full scale.
+pub fn encode(sound: Sound) -> List<u8> {
+  data_size = 2 * sound.samples.size
+  var file = copy "RIFF".bytes
+  file.put_le32(u32(36 + data_size))
+  file.extend("WAVEfmt ")
+  file.put_le32(16)  // The size of the format chunk.
+  file.put_le16(integer_tag)
+  file.put_le16(1)  // Channels.
+  file.put_le32(u32(sound.rate))
+  file.put_le32(u32(2 * sound.rate))  // Bytes in a second.
+  file.put_le16(2)                    // Bytes in a sample.
+  file.put_le16(16)                   // Bits in a sample.
+  file.extend("data")
+  file.put_le32(u32(data_size))
+  for sample in sound.samples {
+    file.put_le16(u16.wrap((sample * 32_768.0).round_half_even().to_int_clamped(-32_768, 32_767)))
+  }
+
+  file
+}

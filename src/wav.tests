@@ -1,0 +1,75 @@
+fn chunk(name: Str, body: [u8]) -> List<u8> {
+  concat([name, u32(body.size).le_bytes(), body, List.filled(body.size % 2, u8(0))])
+}
+
+fn format_body(tag: u16, bits: u16, channels: u16 = 1, rate: u32 = 8000) -> List<u8> {
+  block_size = channels * bits / 8
+  var body = List<u8>()
+  body.put_le16(tag)
+  body.put_le16(channels)
+  body.put_le32(rate)
+  body.put_le32(rate * block_size)
+  body.put_le16(block_size)
+  body.put_le16(bits)
+  body
+}
+
+// The chunk in the middle has an odd size, and has to be skipped.
+fn wav_file(format: [u8], samples: [u8]) -> List<u8> {
+  chunk("RIFF", concat([
+    "WAVE",
+    chunk("fmt ", format),
+    chunk("LIST", "odd"),
+    chunk("data", samples),
+  ]))
+}
+
+fn decoded(format: [u8], samples: [u8]) -> List<F32> { decode(wav_file(format, samples)).samples }
+
+test "each encoding is read" {
+  expect decoded(format_body(1, 8), [0, 128, 192]) == [-1.0, 0.0, 0.5]
+  expect decoded(format_body(1, 16), [0, 0x80, 0, 0x40]) == [-1.0, 0.5]
+  expect decoded(format_body(1, 24), [0, 0, 0x80, 0, 0, 0x40]) == [-1.0, 0.5]
+  expect decoded(format_body(1, 32), [0, 0, 0, 0x80, 0, 0, 0, 0x40]) == [-1.0, 0.5]
+  expect decoded(format_body(3, 32), F32(-0.25).bits().le_bytes()) == [-0.25]
+  expect decoded(format_body(3, 64), F64(3.0).bits().le_bytes()) == [3.0]
+
+  extension: List<u8> = [22, 0, 16, 0, 4, 0, 0, 0, 1, 0]
+  expect decoded(format_body(0xfffe, 16) + extension + List.filled(14, u8(0)), [0, 0x40]) == [0.5]
+}
+
+test "channels are mixed" {
+  expect decoded(format_body(1, 8, channels: 2), [192, 128, 0, 192]) == [0.25, -0.25]
+}
+
+test "samples of an unknown size run to the end of the file" {
+  var file = wav_file(format_body(1, 8), [0, 192])
+  file.store_le32(file.size - 6, 0xffff_ffff)
+  expect decode(file).samples == [-1.0, 0.5]
+}
+
+test "each problem is named" {
+  expect decode("this isn't a sound") fails :not_wav
+  expect decode(chunk("RIFF", concat(["WAVE", chunk("data", "")]))) fails :damaged
+  expect decoded(format_body(1, 16, channels: 0), []) fails :damaged
+  expect decoded(format_body(1, 16), [1, 2, 3]) fails :damaged
+  expect decoded(format_body(7, 8), []) fails :unsupported
+  expect decoded(format_body(1, 8, rate: 0), []) fails :bad_rate
+  expect decoded(format_body(3, 32), F32.nan().bits().le_bytes()) fails :bad_sample
+  expect decoded(format_body(3, 64), F64.max_value().bits().le_bytes()) fails :bad_sample
+}
+
+test "a file that's cut anywhere is refused" {
+  file = wav_file(format_body(1, 16), [1, 2, 3, 4])
+  for size in 12..file.size { expect decode(file[..size]) fails :cut_short }
+}
+
+test "what's written reads back the same" (levels: List<i16>, rate: SampleRate) {
+  written = Sound { rate, samples: levels.map(level => F32(level) / 32_768.0) }
+  expect decode(encode(written)) == written
+}
+
+test "a written file has the standard header, and loud samples clip" {
+  body = concat(["WAVE", chunk("fmt ", format_body(1, 16)), chunk("data", [0xff, 0x7f, 0, 0x80])])
+  expect encode(Sound { rate: 8000, samples: [2.0, -2.0] }) == chunk("RIFF", body)
+}
