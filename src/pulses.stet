@@ -13,3 +13,20 @@ pub type Frame = [i16; frame_size]
 
 // A word for each frame, with its first pulse in the highest bit. A set bit turns the buzzer on.
 pub type Train = List<u32>
+
+// The most pulses that a file's header can count, in whole frames.
+pub const max_pulses = (1 << 32) - frame_size
+
+// Returns the contents of a pulse file, which README.md describes.
+pub fn encode(train: [u32], rate: PulseRate) -> List<u8> {
+  require train.size * frame_size <= max_pulses
+
+  var file = copy "BUZZ".bytes
+  file.put_le32(u32(rate))
+  file.put_le32(u32(train.size * frame_size))
+  for word in train { file.put_be32(word) }
+  file
+}
+
+expect encode([0x8000_0003], 384_000)
+  == ['B', 'U', 'Z', 'Z', 0x00, 0xdc, 0x05, 0x00, 32, 0, 0, 0, 0x80, 0x00, 0x00, 0x03]
