@@ -2,6 +2,7 @@
 import cli
 import io
 import system
+import ./calls { Call }
 import ./contest
 import ./pulses { PulseRate }
 import ./report
@@ -18,6 +19,9 @@ data Options {
 }
 
 type Source =
+  | moo                  // synthesize a cow
+  | meow                 // synthesize a cat
+  | chirp                // synthesize a bird
   | file(wav: cli.File)  // read a WAV file
 
 Options is cli.Cli { source as "COMMAND", out as "-o --out FOLDER" }
@@ -57,6 +61,9 @@ fn run(options: Options) {
   folder = options.out.path()
   rate = options.rate
   call = match options.source {
+    :moo => Call.moo.synthesize()
+    :meow => Call.meow.synthesize()
+    :chirp => Call.chirp.synthesize()
     :file(file) => read_recording(file.path(), folder)
   }
 

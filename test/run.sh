@@ -20,3 +20,11 @@ code=0
 "$PROGRAM" file link.wav -o toy 2> message || code=$?
 [ "$code" -eq 2 ]
 grep -q overwrite message
+
+# Each call has its own length, and is the same every time.
+for call in moo:2.20 meow:1.10 chirp:0.98; do
+  "$PROGRAM" "${call%:*}" -o first > report
+  grep -qF "last ${call#*:} s" report
+  "$PROGRAM" "${call%:*}" -o second > report
+  cmp first/pulses.bin second/pulses.bin
+done
