@@ -35,7 +35,7 @@ simd fn run_group(frames: [Frame], feedbacks: [Feedback], filter: Filter) -> Lis
   }
 
   var sums = [zeros; max_order], last = [zeros; section_count], before_last = [zeros; section_count]
-  var scores = [0.0; lane_count], runaways = [u32(0); lane_count]
+  var scores = [0.0; lane_count]
   var trains = List.filled_by(feedbacks.size, _ => List.filled(frames.size, u32(0)))
   for frame_at, frame in frames {
     var words = [u32(0); lane_count], energy = zeros, drive = zeros
@@ -78,18 +78,16 @@ simd fn run_group(frames: [Frame], feedbacks: [Feedback], filter: Filter) -> Lis
       }
     }
 
-    for k in 0..lane_count { scores[k] += F64(energy[k]) }
     for k in 0..lane_count {
-      runaways[k] |= if drive[k].abs() <= runaway_drive { 0 } else { 1 }
+      energy[k] = if drive[k].abs() <= runaway_drive { energy[k] } else { F32.infinity() }
     }
 
+    for k in 0..lane_count { scores[k] += F64(energy[k]) }
     for lane in 0..feedbacks.size { trains[lane][frame_at] = words[lane] }
   }
 
   var outcomes = List<Outcome>()
-  for lane, pulses in take trains {
-    outcomes.push(Outcome { pulses, score: scores[lane], is_unstable: runaways[lane] != 0 })
-  }
+  for lane, pulses in take trains { outcomes.push(Outcome { pulses, score: scores[lane] }) }
 
   outcomes
 }

@@ -10,8 +10,8 @@ test "each entry has its own setting's outcome, and a stable shaper wins on a to
     expect entry.outcome == run_alone(frames, entry.setting.feedback(test_rate), Filter(test_rate))
   }
 
-  expect results.entries.any(entry => entry.outcome.is_unstable)
-  expect results.winner().setting is :shaped(_) and not results.winner().outcome.is_unstable
+  expect results.entries.any(entry => entry.outcome.is_unstable())
+  expect results.winner().setting is :shaped(_) and not results.winner().outcome.is_unstable()
 }
 
 test "thresholding wins when it's alone" {
@@ -26,4 +26,10 @@ test "thresholding wins on a square wave at full swing, which it plays perfectly
 
 test "when every score ties, thresholding wins" {
   expect hold([], shaping.shapers(), test_rate).winner().setting == :thresholding
+}
+
+test "a modulator that runs away and falls silent doesn't win on a sound that's fainter than noise" {
+  set_max_claim_steps(50_000_000)
+  shapers = [Shaper { order: 4, strength: 3.0 }, Shaper { order: 1, strength: 1.0 }]
+  expect hold(tone(400.0, 0.2, 400), shapers, 100_000).winner().setting == :shaped(shapers[1])
 }

@@ -9,18 +9,20 @@ pub type Score = F64 where it >= 0.0
 pub data Outcome {
   pulses: Train,
   // The sum of the squares of the error, as the hearing filter passes it. The error comes from the
-  // levels and the pulses alone, so it's finite even if the integrators overflow.
+  // levels and the pulses alone, so it's a number even if the integrators overflow.
   score: Score,
-  // Whether the integrators had run away at the end of some frame.
-  is_unstable: Bool,
 }
+
+// A modulator that has run away by the end of any frame scores infinity. It tends to stick on or
+// off, and on a faint sound that silence would otherwise beat every modulator that plays it.
+pub fn Outcome.is_unstable(self) -> Bool { @score == F64.infinity() }
 
 // A loop that's in control drives its comparator by a few full swings at most.
 pub const runaway_drive: F32 = 1000.0 * full_swing
 
 pub fn run_alone(frames: [Frame], feedback: Feedback, filter: Filter) -> Outcome {
   var sums = [F32(0); max_order], ear = Ear {}
-  var pulses = List<u32>(), score = 0.0, is_unstable = false
+  var pulses = List<u32>(), score = 0.0
   for frame in frames {
     // An F32 would lose small terms over a whole sound, so it only adds up one frame.
     var word = u32(0), energy = F32(0), drive = F32(0)
@@ -44,8 +46,8 @@ pub fn run_alone(frames: [Frame], feedback: Feedback, filter: Filter) -> Outcome
 
     pulses.push(word)
     score += F64(energy)
-    if drive.is_nan() or drive.abs() > runaway_drive { is_unstable = true }
+    if drive.is_nan() or drive.abs() > runaway_drive { score = F64.infinity() }
   }
 
-  Outcome { pulses, score, is_unstable }
+  Outcome { pulses, score }
 }

@@ -12,7 +12,7 @@ pub fn text(results: Results, rate: PulseRate) -> Text {
     entry = entries[at]
     place = "{rank + 1}".pad_start(4)
     error = decibels(entry.outcome, rate).to_fixed(1).pad_start(10)
-    remark = if entry.outcome.is_unstable { " (unstable)" } else { "" }
+    remark = if entry.outcome.is_unstable() { " (unstable)" } else { "" }
     lines.add("{place}  {error} dB  {entry.setting.label()}{remark}\n")
   }
 
