@@ -18,25 +18,23 @@ pub type Setting = thresholding | shaped(Shaper)
 
 pub fn Setting.label(self) -> Text {
   :shaped(shaper) = self else return "simple thresholding"
-  var label = "order {shaper.order}, strength {shaper.strength.to_fixed(2)}"
+  var label = "order {shaper.order}, strength {shaper.strength.to_fixed(1)}"
   if shaper.notch_hz is some(hz) { label.add(", notch at {hz} Hz") }
   label
 }
 
-// This is the middle of the band where the hearing filter passes the most noise.
-const noisiest_hz = 8000
-
-// With thresholding these make 48 contestants, which is a whole number of vectors.
+// The best strength is just short of instability, and where that is depends on the sound and its
+// volume. So each order sweeps across its own edge. With thresholding these make 48 contestants,
+// which is a whole number of vectors.
 pub fn shapers() -> List<Shaper> {
-  var all = [0.25, 0.5, 1.0, 2.0, 4.0].map(strength => Shaper { order: 1, strength })
-  for order in 2..=max_order {
-    for strength in [0.3, 0.45, 0.6, 0.75, 0.9, 1.1, 1.4] {
-      all.push(Shaper { order, strength })
-      all.push(Shaper { order, strength, notch_hz: noisiest_hz })
-    }
-  }
+  sweep(1, [1.0, 4.0], [none])
+    + sweep(2, [0.8, 1.2, 1.6, 2.0, 3.0], [none, 6500, 8000])
+    + sweep(3, [0.7, 0.8, 0.9, 1.0, 1.1, 1.2, 1.3, 1.4], [8000, 9500])
+    + sweep(4, [0.6, 0.7, 0.8, 0.9, 1.0, 1.1, 1.2], [8000, 10_500])
+}
 
-  all
+fn sweep(order: Order, strengths: [F64], notches: [Int?]) -> List<Shaper> {
+  strengths.flat_map(strength => notches.map(notch_hz => Shaper { order, strength, notch_hz }))
 }
 
 pub data Feedback {
