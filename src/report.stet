@@ -11,9 +11,8 @@ pub fn text(results: Results, rate: PulseRate) -> Text {
   for rank, at in ranking {
     entry = entries[at]
     place = "{rank + 1}".pad_start(4)
-    error = decibels(entry.outcome, rate).to_fixed(1).pad_start(10)
-    remark = if entry.outcome.is_unstable() { " (unstable)" } else { "" }
-    lines.add("{place}  {error} dB  {entry.setting.label()}{remark}\n")
+    error = error_text(entry.outcome, rate).pad_start(13)
+    lines.add("{place}  {error}  {entry.setting.label()}\n")
   }
 
   winner = results.winner()
@@ -25,6 +24,10 @@ pub fn text(results: Results, rate: PulseRate) -> Text {
   lines.add("{count.with_commas()} pulses at {rate.with_commas()} a second")
   lines.add(" last {seconds.to_fixed(2)} s.\n")
   lines
+}
+
+fn error_text(outcome: Outcome, rate: PulseRate) -> Text {
+  if outcome.is_unstable() { "unstable" } else { "{decibels(outcome, rate).to_fixed(1)} dB" }
 }
 
 // The error's mean power, where 0 dB is that of a 1 kHz tone at full swing.
