@@ -13,3 +13,12 @@
 3. The lowest score wins. Simple thresholding always takes part, so the winner is never worse.
 4. The pulses that are saved are the winner's, and the preview is the sound of those pulses.
 5. My recording is never overwritten, and a damaged one gets a message instead of a crash.
+
+## Other rules
+- A modulator is unstable if, at the end of any frame of 32 pulses, the input to its comparator is
+  over 1,000 times the buzzer's swing, or isn't a number.
+- Thresholding is on just where the sound is above zero. It's the first contestant, so it wins ties.
+- A sound is padded with silence to a multiple of 32 pulses.
+- A recording is refused if it's empty, or needs more pulses than the file's header can count.
+- Runs that save to one folder take turns. One that's cut short may leave pulses with no preview,
+  but never with another run's.
