@@ -115,8 +115,20 @@ fn glide(from: F64, to: F64, part: F64) -> F64 {
 // The pitch strays to a new value every 2 ms.
 const samples_per_stray = sample_rate / 500
 
-// A call is the same every time.
-pub fn Call.synthesize(self) -> Sound {
+// A call is the same every time, so it's synthesized when the program is built.
+pub fn Call.sound(self) -> read Sound {
+  match self {
+    :moo => moo_sound
+    :meow => meow_sound
+    :chirp => chirp_sound
+  }
+}
+
+const moo_sound = Call.moo.synthesize()
+const meow_sound = Call.meow.synthesize()
+const chirp_sound = Call.chirp.synthesize()
+
+fn Call.synthesize(self) -> Sound {
   voice = @voice()
   length = voice.poses[voice.poses.size - 1].seconds
   var samples = List<F32>(), rng = random.new(1), phase = 0.0, stray = 0.0

@@ -61,9 +61,9 @@ fn run(options: Options) {
   folder = options.out.path()
   rate = options.rate
   call = match options.source {
-    :moo => Call.moo.synthesize()
-    :meow => Call.meow.synthesize()
-    :chirp => Call.chirp.synthesize()
+    :moo => Call.moo.sound()
+    :meow => Call.meow.sound()
+    :chirp => Call.chirp.sound()
     :file(file) => read_recording(file.path(), folder)
   }
 

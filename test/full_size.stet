@@ -11,7 +11,7 @@ fn main() -> u8 {
   settings.push(:thresholding)
   feedbacks = settings.map(setting => setting.feedback(rate))
   for call in Call.all {
-    frames = call.synthesize().to_frames(rate, 60)
+    frames = call.sound().to_frames(rate, 60)
     for at, outcome in bank.run_together(frames, feedbacks, rate) {
       if outcome != modulator.run_alone(frames, feedbacks[at], Filter(rate)) {
         Console.print("{call.name}: {settings[at].label()} differs from its plain loop")
