@@ -4,6 +4,7 @@ import io
 import system
 import ./calls { Call }
 import ./contest
+import ./preview
 import ./pulses { PulseRate }
 import ./report
 import ./shaping
@@ -49,12 +50,12 @@ fn read_recording(path: Path, folder: Path) -> Sound {
 // A preview always belongs to the pulses beside it. So runs take turns, and remove an old preview
 // first, in case they're cut short.
 fn save(folder: Path, train: [u32], rate: PulseRate) {
-  preview = wav.encode(sound.preview(train, rate))
+  preview_file = preview.encode(train, rate)
   io.make_folders(folder)
   _lock = io.lock("{folder}/")
   io.remove(preview_path(folder))
   io.save(pulses_path(folder), pulses.encode(train, rate))
-  io.save(preview_path(folder), preview)
+  io.save(preview_path(folder), preview_file)
 }
 
 fn run(options: Options) {

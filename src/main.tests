@@ -1,5 +1,6 @@
 // These tests run the real main on a simulated machine.
 import server/scenarios { CommandResult, read_file_bytes, run_command, write_file }
+import ./plain
 
 fn beep() -> List<u8> {
   wav.encode(Sound { rate: 8000, samples: List.filled_by(24, at => (F32(at) / 2.0).sin()) })
@@ -23,7 +24,7 @@ test "the winner's pulses and their preview are saved" with scenarios {
     expect run_command("file beep.wav -o toy{flags}")
       == CommandResult { stdout: report.text(results, rate) }
     expect read_file_bytes("toy/pulses.bin") == pulses.encode(train, rate)
-    expect read_file_bytes("toy/preview.wav") == wav.encode(sound.preview(train, rate))
+    expect read_file_bytes("toy/preview.wav") == wav.encode(plain.preview(train, rate))
   })
 }
 

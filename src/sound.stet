@@ -1,4 +1,4 @@
-// Sampled sound, and its conversion to the modulators' levels and back from their pulses.
+// Sampled sound, and its conversion to the modulators' levels.
 import math { pi }
 import parallel
 import ./pulses { Frame, PulseRate, frame_size, full_swing }
@@ -31,31 +31,6 @@ simd fn normalized(take samples: List<F32>) -> List<F32> {
   for sample in samples { peak = max(peak, sample.abs()) }
   if peak > 0.0 {
     for edit sample in samples { sample /= peak }
-  }
-
-  samples
-}
-
-const preview_rate = 48_000
-
-// Filtered pulses overshoot, so this leaves them room.
-const preview_swing: F32 = 0.7
-
-// Returns the part of a pulse train that can be heard, as an ideal buzzer would play it.
-pub fn preview(train: [u32], rate: PulseRate) -> Sound {
-  Sound { rate, samples: unpacked(train) }.resampled(preview_rate)
-}
-
-simd fn unpacked(train: [u32]) -> List<F32> {
-  var samples = List<F32>()
-  samples.reserve(train.size * frame_size)
-  for word in train {
-    var row = [F32(0); frame_size]
-    for at in 0..frame_size {
-      row[at] = if word & (u32(0x8000_0000) >> at) != 0 { preview_swing } else { -preview_swing }
-    }
-
-    samples.extend(row)
   }
 
   samples

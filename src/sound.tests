@@ -39,12 +39,3 @@ test "the frames just cover the sound" (size: u8, from: SampleRate, to: PulseRat
   frames = Sound { rate: from, samples: List.filled(count, F32(0.5)) }.to_frames(to, 100)
   expect (frames.size - 1) * 32 * from < count * to <= frames.size * 32 * from
 }
-
-test "the preview follows the share of pulses that are on" {
-  (word, level) = each((0xffff_ffff, 0.7), (0xeeee_eeee, 0.35), (0xaaaa_aaaa, 0.0), (0, -0.7))
-  sound = preview(List.filled(30, u32(word)), 384_000)
-  expect sound.rate == 48_000 and sound.samples.size == 120
-  expect F64(sound.samples[60]).is_near(level, 0.001)
-}
-
-expect unpacked([0x8000_0000])[..2] == [preview_swing, -preview_swing]

@@ -107,24 +107,32 @@ fn read_sample(edit input: cursor.Cursor, encoding: Encoding) -> F64 {
   }
 }
 
-// Writes one channel of 16-bit samples, and clips any that are beyond full scale.
+// Writes one channel of 16-bit samples.
 pub fn encode(sound: Sound) -> List<u8> {
-  data_size = 2 * sound.samples.size
+  var file = header(sound.rate, sound.samples.size)
+  for sample in sound.samples { file.put_le16(encode_sample(sample)) }
+  file
+}
+
+// Clips a sample that's beyond full scale.
+pub inline fn encode_sample(sample: F32) -> u16 {
+  u16.wrap((sample * 32_768.0).round_half_even().to_int_clamped(-32_768, 32_767))
+}
+
+// Returns all that comes before the samples.
+pub fn header(rate: SampleRate, sample_count: Size) -> List<u8> {
+  data_size = 2 * sample_count
   var file = copy "RIFF".bytes
   file.put_le32(u32(36 + data_size))
   file.extend("WAVEfmt ")
   file.put_le32(16)  // The size of the format chunk.
   file.put_le16(integer_tag)
   file.put_le16(1)  // Channels.
-  file.put_le32(u32(sound.rate))
-  file.put_le32(u32(2 * sound.rate))  // Bytes in a second.
-  file.put_le16(2)                    // Bytes in a sample.
-  file.put_le16(16)                   // Bits in a sample.
+  file.put_le32(u32(rate))
+  file.put_le32(u32(2 * rate))  // Bytes in a second.
+  file.put_le16(2)              // Bytes in a sample.
+  file.put_le16(16)             // Bits in a sample.
   file.extend("data")
   file.put_le32(u32(data_size))
-  for sample in sound.samples {
-    file.put_le16(u16.wrap((sample * 32_768.0).round_half_even().to_int_clamped(-32_768, 32_767)))
-  }
-
   file
 }

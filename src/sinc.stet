@@ -1,0 +1,44 @@
+// The weights of the resampling filter: an ideal low-pass filter under a Blackman window.
+import math { pi }
+import ./rows { Row, lane_count, zeros }
+import ./sound { SampleRate }
+
+// These describe the filter, in samples at the lower of the two rates.
+const filter_reach = 16
+const filter_cutoff = 0.45
+const max_phases = 4096
+
+// Each phase has `taps` weights, which are padded with zeros to whole rows.
+pub type Sinc {
+  pub readonly taps: Size,
+  pub readonly phases: Size,
+  pub readonly weights: List<Row>,
+}
+
+pub fn Sinc.new(from: SampleRate, to: SampleRate) -> Sinc {
+  lower_rate = min(from, to)
+  reach = (filter_reach * from).ceil_div(lower_rate)
+  phases = min(to / to.gcd(from), (max_phases * lower_rate).ceil_div(from))
+  scale = F64(lower_rate) / F64(from)
+  taps = 2 * reach
+  row_count = taps.ceil_div(lane_count)
+  var weights = List.filled(phases * row_count, zeros)
+  weights.parallel_chunks(row_count, (start, edit rows) => {
+    center = F64(reach - 1) + F64(start / row_count) / F64(phases)
+    for tap in 0..taps {
+      weight = scale * windowed_sinc(scale * (F64(tap) - center))
+      rows[tap / lane_count][tap % lane_count] = F32(weight)
+    }
+  })
+
+  Sinc { taps, phases, weights }
+}
+
+// The filter's response at a distance from its center.
+fn windowed_sinc(distance: F64) -> F64 {
+  if distance.abs() >= F64(filter_reach) { return 0.0 }
+  if distance == 0.0 { return 2.0 * filter_cutoff }
+  angle = pi * distance / F64(filter_reach)
+  window = 0.42 + 0.5 * angle.cos() + 0.08 * (2.0 * angle).cos()
+  window * (2.0 * pi * filter_cutoff * distance).sin() / (pi * distance)
+}
