@@ -4,6 +4,7 @@ import io
 import system
 import ./calls { Call }
 import ./contest
+import ./levels { Levels }
 import ./preview
 import ./pulses { PulseRate }
 import ./report
@@ -73,7 +74,7 @@ fn run(options: Options) {
     fail Failure.bad_input("the recording is too long for a pulse file")
   }
 
-  results = contest.hold(call.to_frames(rate, options.volume), shaping.shapers(), rate)
+  results = contest.hold(Levels(call, rate, options.volume).frames(), shaping.shapers(), rate)
   save(folder, results.winner().outcome.pulses, rate) catch e { fail Failure.write_failed("{e}") }
   io.with_stdout(print => print(report.text(results, rate))) catch e {
     fail Failure.write_failed("{e}")

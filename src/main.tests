@@ -18,7 +18,8 @@ fn refusal(message: Str) -> CommandResult {
 test "the winner's pulses and their preview are saved" with scenarios {
   set_max_claim_steps(50_000_000)
   (flags, rate, volume) = each(("", 384_000, 50), (" --rate 200000 --volume 80", 200_000, 80))
-  results = contest.hold(wav.decode(beep()).to_frames(rate, volume), shaping.shapers(), rate)
+  frames = plain.frames(wav.decode(beep()), rate, volume)
+  results = contest.hold(frames, shaping.shapers(), rate)
   train = results.winner().outcome.pulses
   with_tool(() => {
     expect run_command("file beep.wav -o toy{flags}")

@@ -61,6 +61,10 @@ pub fn Resampler.window(self, first: Size, row_count: Size) -> (Int, Size) {
   (start - (@sinc.taps / 2 - 1), last - start + @sinc.taps.round_up(lane_count))
 }
 
+// No new sample is larger than this times the largest old one in its window. The extra hundredth
+// is far more than rounding can add.
+pub fn Resampler.max_gain(self) -> F32 { 1.01 * @sinc.largest_sum() }
+
 // Fills `out` with the new samples from `first` on, given their window.
 pub simd fn Resampler.fill(self, window: [F32], first: Size, edit out: [Row]) {
   require window.size >= @window(first, out.size).1, window.size < 1 << 31

@@ -1,6 +1,7 @@
 // Signals that several modules' tests share.
 import math { tau }
 import ./pulses { Frame, frame_size }
+import ./sound { SampleRate, Sound }
 
 pub const test_rate = 384_000
 
@@ -13,4 +14,10 @@ pub fn tone(hz: F64, volume: F64, frame_count: Size) -> List<Frame> {
   }
 
   frames
+}
+
+// Ten milliseconds of a tone.
+pub fn beep(hz: F64, rate: SampleRate, peak: F32 = 1.0) -> Sound {
+  step = tau * hz / F64(rate)
+  Sound { rate, samples: List.filled_by(rate / 100, at => peak * F32((step * F64(at)).sin())) }
 }

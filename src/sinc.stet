@@ -34,6 +34,23 @@ pub fn Sinc.new(from: SampleRate, to: SampleRate) -> Sinc {
   Sinc { taps, phases, weights }
 }
 
+// Adds up the magnitudes of each phase's weights, and returns the largest sum.
+pub simd fn Sinc.largest_sum(self) -> F32 {
+  var largest = F32(0)
+  for rows in @weights.chunks(@taps.ceil_div(lane_count)) {
+    var sums = zeros
+    for row in rows {
+      for k in 0..lane_count { sums[k] += row[k].abs() }
+    }
+
+    for k in 0..8 { sums[k] += sums[k + 8] }
+    for k in 0..4 { sums[k] += sums[k + 4] }
+    largest = max(largest, (sums[0] + sums[1]) + (sums[2] + sums[3]))
+  }
+
+  largest
+}
+
 // The filter's response at a distance from its center.
 fn windowed_sinc(distance: F64) -> F64 {
   if distance.abs() >= F64(filter_reach) { return 0.0 }

@@ -3,6 +3,7 @@ import /src/bank
 import /src/calls { Call }
 import /src/hearing { Filter }
 import /src/modulator
+import /src/plain
 import /src/shaping { Setting }
 
 fn main() -> u8 {
@@ -11,7 +12,7 @@ fn main() -> u8 {
   settings.push(:thresholding)
   feedbacks = settings.map(setting => setting.feedback(rate))
   for call in Call.all {
-    frames = call.sound().to_frames(rate, 60)
+    frames = plain.frames(call.sound(), rate, 60)
     for at, outcome in bank.run_together(frames, feedbacks, rate) {
       if outcome != modulator.run_alone(frames, feedbacks[at], Filter(rate)) {
         Console.print("{call.name}: {settings[at].label()} differs from its plain loop")

@@ -1,0 +1,149 @@
+// The levels that the buzzer should imitate. They're worked out on demand, a piece at a time,
+// because all of them together are many times the size of the sound.
+import parallel
+import ./plain
+import ./pulses { Frame, PulseRate, frame_size, full_swing }
+import ./resampling { Resampler }
+import ./rows { Row, lane_count, zeros }
+import ./sound { Sound, Volume }
+
+const piece_frames = 16
+const piece_size = piece_frames * frame_size
+const piece_rows = piece_size / lane_count
+type Piece = [Row; piece_rows]
+
+// A sound at the pulse rate. It's scaled first, which keeps huge samples from overflowing.
+type Resampled { samples: [F32], sample_peak: F32, resampler: Resampler, size: Size }
+
+// Resampling can raise the peak, so that's found and divided out again.
+pub type Levels { resampled: Resampled, peak: F32, loudest: F32 }
+
+pub fn Levels.new(sound: Sound, rate: PulseRate, volume: Volume) -> Levels {
+  tested claim if sound.samples.all(sample => sample.is_finite()) {
+    result.frames() == plain.frames(sound, rate, volume)
+  }
+
+  resampler = Resampler(sound.rate, rate)
+  size = sound.size_at(rate)
+  source_peaks = parallel.filled_by(size.ceil_div(piece_size), piece => {
+    (start, count) = resampler.window(piece * piece_size, piece_rows)
+    largest(sound.samples[max(start, 0)..min(start + count, sound.samples.size)])
+  })
+
+  sample_peak = as_divisor(largest(source_peaks))
+  resampled = Resampled { samples: sound.samples, sample_peak, resampler, size }
+  peak = as_divisor(resampled.peak(source_peaks))
+  Levels { resampled, peak, loudest: (full_swing - 1.0) * F32(volume) / 100.0 }
+}
+
+// Silence stays as it is.
+fn as_divisor(peak: F32) -> F32 {
+  if peak > 0.0 { peak } else { 1.0 }
+}
+
+// Returns the largest magnitude.
+simd fn largest(samples: [F32]) -> F32 {
+  var peaks = zeros, at = 0
+  while at + lane_count <= samples.size {
+    for k in 0..lane_count { peaks[k] = larger(samples[at + k].abs(), peaks[k]) }
+    at += lane_count
+  }
+
+  for k in 0..8 { peaks[k] = larger(peaks[k], peaks[k + 8]) }
+  for k in 0..4 { peaks[k] = larger(peaks[k], peaks[k + 4]) }
+  var peak = larger(larger(peaks[0], peaks[1]), larger(peaks[2], peaks[3]))
+  for sample in samples[at..] { peak = larger(sample.abs(), peak) }
+  peak
+}
+
+inline fn larger(a: F32, b: F32) -> F32 {
+  if a > b { a } else { b }
+}
+
+// `source_peaks` has the largest of the old samples behind each piece. Most pieces are skipped,
+// since those are too faint to beat the piece that has the sound's largest sample.
+fn Resampled.peak(self, source_peaks: [F32]) -> F32 {
+  first = source_peaks.find(@sample_peak) else return 0.0
+  to_beat = @peak_of([first])
+  gain = @resampler.max_gain()
+  var pieces = List<Size>()
+  for piece, source_peak in source_peaks {
+    if source_peak / @sample_peak * gain > to_beat { pieces.push(piece) }
+  }
+
+  larger(
+    largest(parallel.map(pieces.chunks(16).list(), some_pieces => @peak_of(some_pieces))),
+    to_beat,
+  )
+}
+
+fn Resampled.peak_of(self, pieces: [Size]) -> F32 {
+  var window = List<F32>(), samples: Piece = [zeros; piece_rows], peak = F32(0)
+  for piece in pieces {
+    @fill(piece * piece_size, edit window, edit samples)
+    peak = larger(largest_in_rows(samples), peak)
+  }
+
+  peak
+}
+
+simd fn largest_in_rows(samples: Piece) -> F32 {
+  var peaks = zeros
+  for row in samples {
+    for k in 0..lane_count { peaks[k] = larger(row[k].abs(), peaks[k]) }
+  }
+
+  largest(peaks)
+}
+
+// Fills `out` with the samples from `first` on, and silence once the sound has ended.
+simd fn Resampled.fill(self, first: Size, edit window: List<F32>, edit out: Piece) {
+  (start, count) = @resampler.window(first, piece_rows)
+  window.grow_to(count, 0.0)
+  inside = @samples[max(start, 0)..min(start + count, @samples.size)]
+  if inside.size < count { window.fill(0.0) }
+  edit scaled = window[max(-start, 0)..][..inside.size]
+  sample_peak = @sample_peak
+  for at in 0..inside.size { scaled[at] = inside[at] / sample_peak }
+
+  @resampler.fill(window, first, edit out)
+  for at in min(@size - first, piece_size)..piece_size {
+    out[at / lane_count][at % lane_count] = 0.0
+  }
+}
+
+// The last frame is filled up with silence.
+pub fn Levels.frame_count(self) -> Size { @resampled.size.ceil_div(frame_size) }
+
+// Fills `frames` with the levels from frame `first` on.
+pub fn Levels.fill(self, first: Size, edit frames: [Frame]) {
+  require first + frames.size <= @frame_count()
+
+  var window = List<F32>(), samples: Piece = [zeros; piece_rows]
+  for at in 0..frames.size by piece_frames {
+    @resampled.fill((first + at) * frame_size, edit window, edit samples)
+    if largest_in_rows(samples) > @peak { panic("no piece is louder than the peak") }
+    round(samples, @peak, @loudest, edit frames[at..min(at + piece_frames, frames.size)])
+  }
+}
+
+pub fn Levels.frames(self) -> List<Frame> {
+  var frames = List.filled(@frame_count(), [i16(0); frame_size])
+  frames.parallel_chunks(64 * piece_frames, (first, edit part) => @fill(first, edit part))
+  frames
+}
+
+// No sample is above the peak, so the clamp never changes a level. It's there since `to_int` isn't
+// vectorized.
+simd fn round(samples: Piece, peak: F32, loudest: F32, edit frames: [Frame]) {
+  require frames.size <= piece_frames
+
+  for at, edit frame in frames {
+    for half in 0..2 {
+      for k in 0..lane_count {
+        level = (samples[2 * at + half][k] / peak * loudest).round_half_even()
+        frame[half * lane_count + k] = i16(level.to_int_clamped(-32_768, 32_767))
+      }
+    }
+  }
+}

@@ -1,0 +1,56 @@
+import sim
+import ./signals { beep }
+import ./sound { SampleRate }
+
+fn peak_level(frames: [Frame]) -> Int? {
+  frames.flat_map(frame => frame.map(level => Int(level).abs())).max()
+}
+
+test "however loud or faint a sound is, its peak is at the chosen volume" {
+  sound = beep(1000.0, 8000, each(F32.smallest_normal(), 1.0, F32.max_value()))
+  (volume, level) = each((1, 328), (50, 16_384), (100, 32_767))
+  expect peak_level(Levels(sound, 100_000, volume).frames()) == level
+}
+
+expect peak_level(Levels(beep(0.0, 8000), 100_000, 50).frames()) == 0
+
+test "the frames just cover the sound" (size: u8, from: SampleRate, to: PulseRate) {
+  count = Int(size % 8)
+  sound = Sound { rate: from, samples: List.filled(count, F32(0.5)) }
+  frames = Levels(sound, to, 100).frames()
+  expect (frames.size - 1) * 32 * from < count * to <= frames.size * 32 * from
+}
+
+test "the peak is found where fainter samples ring louder than the largest one" {
+  // These signs match those of the filter's weights halfway between two samples.
+  var samples = List.filled(600, F32(0))
+  samples[each(0, 100, 599)] = 1.0
+  for at in 0..16 {
+    weight = plain.weights(48_000, 96_000)[1][16 + at]
+    (samples[400 + at], samples[399 - at]) = (0.6 * weight.sign(), 0.6 * weight.sign())
+  }
+
+  sound = Sound { rate: 48_000, samples }
+  frames = Levels(sound, 384_000, 100).frames()
+  expect frames == plain.frames(sound, 384_000, 100)
+  expect peak_level(frames[98..102]) == 32_767
+}
+
+test "bursts of noise give the plain levels, from any frame on" (volume: Volume) {
+  from = sim.one_of([8000, 44_100, 48_000, 192_000, 1_000_000])
+  to = sim.one_of([100_000, 250_000, 384_000, 1_000_000])
+  var samples = List<F32>()
+  for _ in 0..=Sim.below(6) {
+    loudness: F32 = sim.one_of([0.0, 1e-42, 0.001, 0.4, 0.55, 1.0, 1e38])
+    for _ in 0..=Sim.below(700 * from / to) {
+      samples.push(F32(Sim.below(201) - 100) / 100.0 * loudness)
+    }
+  }
+
+  sound = Sound { rate: from, samples }
+  expected = plain.frames(sound, to, volume)
+  first = Sim.below(expected.size)
+  var frames = List.filled(expected.size - first, [i16(0); frame_size])
+  Levels(sound, to, volume).fill(first, edit frames)
+  expect frames == expected[first..]
+}
