@@ -23,3 +23,17 @@ pub inline fn alternate_runs<T: Plain>(
 
   kept
 }
+
+// Swaps rows and columns.
+pub inline fn transpose<T: Plain>(edit square: [[T; lane_count]; lane_count]) {
+  for round in 0..4 {
+    step = 1 << round
+    for pair in 0..lane_count / 2 {
+      at = pair / step * 2 * step + pair % step
+      evens = alternate_runs(square[at], square[at + step], 1, 0)
+      odds = alternate_runs(square[at], square[at + step], 1, 1)
+      square[at] = evens
+      square[at + step] = odds
+    }
+  }
+}
