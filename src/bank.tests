@@ -1,14 +1,21 @@
+import sim
+import ./modulator { is_unstable }
 import ./shaping { Setting, Shaper, shapers }
-import ./signals { test_rate, tone }
+import ./signals { Stored, test_rate, tone }
 
 fn real_feedbacks(rate: PulseRate) -> List<Feedback> {
   shapers().map(shaper => Setting.shaped(shaper).feedback(rate))
 }
 
-fn expect_same_as_alone(frames: [Frame], feedbacks: [Feedback], rate: PulseRate) {
+fn expect_same_as_alone(
+  frames: [Frame],
+  feedbacks: [Feedback],
+  rate: PulseRate,
+  block_frames: Size = default_block_frames,
+) {
   filter = Filter(rate)
   alone = feedbacks.map(feedback => run_alone(frames, feedback, filter))
-  expect run_together(frames, feedbacks, rate) == alone
+  expect run_together(Stored { frames }, feedbacks, rate, block_frames).outcomes() == alone
 }
 
 test "each lane matches a plain loop, however full the last vector is" {
@@ -39,7 +46,34 @@ test "a modulator isn't spoiled by neighbors that run away, overflow or turn to 
   feedbacks[lane] = tame
 
   frames = tone(700.0, 0.6, 30)
-  outcomes = run_together(frames, feedbacks, test_rate)
+  outcomes = run_together(Stored { frames }, feedbacks, test_rate).outcomes()
   expect outcomes[lane] == run_alone(frames, tame, Filter(test_rate))
-  for at, outcome in outcomes { expect outcome.is_unstable() == (at != lane) }
+  for at, outcome in outcomes { expect is_unstable(outcome.score) == (at != lane) }
+}
+
+test "each lane matches a plain loop, however the sound is cut into blocks and tracks" {
+  frames = tone(700.0, 0.8, each(100, 171))
+  expect_same_as_alone(frames, real_feedbacks(test_rate)[28..], test_rate, each(1, 16, 40, 999))
+}
+
+// In a test, `work_through` finishes each job before it takes the next. So this plays its part.
+test "jobs that overlap and finish in any order give the plain scores" (length: u8) {
+  source = Stored { frames: tone(700.0, 0.5, length % 40) }
+  feedbacks = real_feedbacks(test_rate)
+  filter = Filter(test_rate)
+  bounds = block_bounds(source.frame_count(), 3)
+  var agenda = Agenda(feedbacks, bounds.size - 1, 3), started = List<Job>()
+  loop {
+    while agenda.next() is some(job) { started.push(job) }
+    if started.is_empty() { break }
+    agenda.finish(run_job(started.remove(Sim.below(started.size)), source, bounds, filter))
+  }
+
+  expect agenda.tapes.all(tape => tape is not none)
+  expect agenda.spare_buffers.size == max_blocks_in_memory
+  for at, feedback in feedbacks {
+    runner = agenda.runners[at / lane_count] else panic("a job didn't give its runner back")
+    expect runner.group.score(at % lane_count, filter)
+      == run_alone(source.frames, feedback, filter).score
+  }
 }

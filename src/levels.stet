@@ -2,7 +2,7 @@
 // because all of them together are many times the size of the sound.
 import parallel
 import ./plain
-import ./pulses { Frame, PulseRate, frame_size, full_swing }
+import ./pulses { Frame, PulseRate, Source, all_frames, frame_size, full_swing }
 import ./resampling { Resampler }
 import ./rows { Row, lane_count, zeros }
 import ./sound { Sound, Volume }
@@ -20,7 +20,7 @@ pub type Levels { resampled: Resampled, peak: F32, loudest: F32 }
 
 pub fn Levels.new(sound: Sound, rate: PulseRate, volume: Volume) -> Levels {
   tested claim if sound.samples.all(sample => sample.is_finite()) {
-    result.frames() == plain.frames(sound, rate, volume)
+    all_frames(result) == plain.frames(sound, rate, volume)
   }
 
   resampler = Resampler(sound.rate, rate)
@@ -112,25 +112,18 @@ simd fn Resampled.fill(self, first: Size, edit window: List<F32>, edit out: Piec
   }
 }
 
-// The last frame is filled up with silence.
-pub fn Levels.frame_count(self) -> Size { @resampled.size.ceil_div(frame_size) }
+pub Levels is Source {
+  // The last frame is filled up with silence.
+  fn frame_count(self) -> Size { @resampled.size.ceil_div(frame_size) }
 
-// Fills `frames` with the levels from frame `first` on.
-pub fn Levels.fill(self, first: Size, edit frames: [Frame]) {
-  require first + frames.size <= @frame_count()
-
-  var window = List<F32>(), samples: Piece = [zeros; piece_rows]
-  for at in 0..frames.size by piece_frames {
-    @resampled.fill((first + at) * frame_size, edit window, edit samples)
-    if largest_in_rows(samples) > @peak { panic("no piece is louder than the peak") }
-    round(samples, @peak, @loudest, edit frames[at..min(at + piece_frames, frames.size)])
+  fn fill(self, first: Size, edit frames: [Frame]) {
+    var window = List<F32>(), samples: Piece = [zeros; piece_rows]
+    for at in 0..frames.size by piece_frames {
+      @resampled.fill((first + at) * frame_size, edit window, edit samples)
+      if largest_in_rows(samples) > @peak { panic("no piece is louder than the peak") }
+      round(samples, @peak, @loudest, edit frames[at..min(at + piece_frames, frames.size)])
+    }
   }
-}
-
-pub fn Levels.frames(self) -> List<Frame> {
-  var frames = List.filled(@frame_count(), [i16(0); frame_size])
-  frames.parallel_chunks(64 * piece_frames, (first, edit part) => @fill(first, edit part))
-  frames
 }
 
 // No sample is above the peak, so the clamp never changes a level. It's there since `to_int` isn't

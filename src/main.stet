@@ -74,8 +74,8 @@ fn run(options: Options) {
     fail Failure.bad_input("the recording is too long for a pulse file")
   }
 
-  results = contest.hold(Levels(call, rate, options.volume).frames(), shaping.shapers(), rate)
-  save(folder, results.winner().outcome.pulses, rate) catch e { fail Failure.write_failed("{e}") }
+  results = contest.hold(Levels(call, rate, options.volume), shaping.shapers(), rate)
+  save(folder, results.winning_pulses, rate) catch e { fail Failure.write_failed("{e}") }
   io.with_stdout(print => print(report.text(results, rate))) catch e {
     fail Failure.write_failed("{e}")
   }

@@ -1,6 +1,9 @@
 // These tests run the real main on a simulated machine.
 import server/scenarios { CommandResult, read_file_bytes, run_command, write_file }
+import ./hearing { Filter }
+import ./modulator
 import ./plain
+import ./signals { Stored }
 
 fn beep() -> List<u8> {
   wav.encode(Sound { rate: 8000, samples: List.filled_by(24, at => (F32(at) / 2.0).sin()) })
@@ -19,8 +22,8 @@ test "the winner's pulses and their preview are saved" with scenarios {
   set_max_claim_steps(50_000_000)
   (flags, rate, volume) = each(("", 384_000, 50), (" --rate 200000 --volume 80", 200_000, 80))
   frames = plain.frames(wav.decode(beep()), rate, volume)
-  results = contest.hold(frames, shaping.shapers(), rate)
-  train = results.winner().outcome.pulses
+  results = contest.hold(Stored { frames }, shaping.shapers(), rate)
+  train = modulator.run_alone(frames, results.winner().setting.feedback(rate), Filter(rate)).pulses
   with_tool(() => {
     expect run_command("file beep.wav -o toy{flags}")
       == CommandResult { stdout: report.text(results, rate) }

@@ -15,7 +15,7 @@ pub data Outcome {
 
 // A modulator that has run away by the end of any frame scores infinity. It tends to stick on or
 // off, and on a faint sound that silence would otherwise beat every modulator that plays it.
-pub fn Outcome.is_unstable(self) -> Bool { @score == F64.infinity() }
+pub fn is_unstable(score: Score) -> Bool { score == F64.infinity() }
 
 // A loop that's in control drives its comparator by a few full swings at most.
 pub const runaway_drive: F32 = 1000.0 * full_swing

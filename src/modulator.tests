@@ -7,7 +7,7 @@ fn run(frames: [Frame], setting: Setting) -> Outcome {
 
 test "thresholding is on just where the level is above zero" (frames: List<Frame>) {
   outcome = run(frames, :thresholding)
-  expect outcome.pulses.size == frames.size and not outcome.is_unstable()
+  expect outcome.pulses.size == frames.size and not is_unstable(outcome.score)
   for at, frame in frames {
     for bit, level in frame {
       expect ((outcome.pulses[at] >> (31 - bit)) & 1 == 1) == (level > 0)
@@ -38,6 +38,6 @@ test "an unstable modulator scores infinity" {
   frames = tone(440.0, 0.9, 1000)
   wild = run(frames, :shaped(Shaper { order: 4, strength: 3.0, notch_hz: each(8000, 40_000) }))
   tame = run(frames, :shaped(Shaper { order: 1, strength: 1.0 }))
-  expect wild.is_unstable() and not tame.is_unstable()
+  expect is_unstable(wild.score) and not is_unstable(tame.score)
   expect wild.score == F64.infinity() and tame.score.is_finite()
 }

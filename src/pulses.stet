@@ -11,6 +11,20 @@ pub const frame_size = 32
 // The levels that the buzzer should imitate, one for each pulse.
 pub type Frame = [i16; frame_size]
 
+// Anything that can give a sound's levels, a part at a time.
+pub trait Source {
+  frame_count(self) -> Size
+
+  // Fills `frames` with the levels from frame `first` on.
+  fill(self, first: Size, edit frames: [Frame])
+}
+
+pub fn all_frames<S: Source>(source: S) -> List<Frame> {
+  var frames = List.filled(source.frame_count(), [i16(0); frame_size])
+  source.fill(0, edit frames)
+  frames
+}
+
 // A word for each frame, with its first pulse in the highest bit. A set bit turns the buzzer on.
 pub type Train = List<u32>
 

@@ -1,6 +1,6 @@
 // Signals that several modules' tests share.
 import math { tau }
-import ./pulses { Frame, frame_size }
+import ./pulses { Frame, Source, frame_size }
 import ./sound { SampleRate, Sound }
 
 pub const test_rate = 384_000
@@ -20,4 +20,14 @@ pub fn tone(hz: F64, volume: F64, frame_count: Size) -> List<Frame> {
 pub fn beep(hz: F64, rate: SampleRate, peak: F32 = 1.0) -> Sound {
   step = tau * hz / F64(rate)
   Sound { rate, samples: List.filled_by(rate / 100, at => peak * F32((step * F64(at)).sin())) }
+}
+
+// Levels that are all in memory.
+pub data Stored { frames: [Frame] }
+
+pub Stored is Source {
+  fn frame_count(self) -> Size { @frames.size }
+  fn fill(self, first: Size, edit frames: [Frame]) {
+    frames.copy_from(@frames[first..][..frames.size])
+  }
 }
