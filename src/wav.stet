@@ -84,6 +84,10 @@ table find_encoding(tag: u16, bits: u16) -> Encoding? {
 fn read_samples(chunk: [u8], format: Format) -> Sound {
   block_size = format.channels * format.encoding.size
   if chunk.size % block_size != 0 { fail Problem.damaged }
+  if format.encoding is :signed16 and format.channels <= 2 {
+    return Sound { rate: format.rate, samples: read_16_bit(chunk, is_stereo: format.channels == 2) }
+  }
+
   var input = cursor.new(chunk), samples = List<F32>()
   for _ in 0..chunk.size / block_size {
     var total = 0.0
@@ -94,6 +98,35 @@ fn read_samples(chunk: [u8], format: Format) -> Sound {
   }
 
   Sound { rate: format.rate, samples }
+}
+
+// Most recordings are like this. Their sums and quotients are exact in an F32.
+fn read_16_bit(chunk: [u8], is_stereo: Bool) -> List<F32> {
+  block_size = if is_stereo { 4 } else { 2 }
+  var samples = List.filled(chunk.size / block_size, F32(0))
+  samples.parallel_chunks(16_384, (first, edit part) => {
+    blocks = chunk[first * block_size..]
+    if is_stereo { mix_stereo(blocks, edit part) } else { read_mono(blocks, edit part) }
+  })
+
+  samples
+}
+
+simd fn read_mono(blocks: [u8], edit samples: [F32]) {
+  require blocks.size >= 2 * samples.size
+
+  for at in 0..samples.size {
+    samples[at] = F32(i16.wrap(blocks.load_le16(2 * at))) / 32_768.0
+  }
+}
+
+simd fn mix_stereo(blocks: [u8], edit samples: [F32]) {
+  require blocks.size >= 4 * samples.size
+
+  for at in 0..samples.size {
+    both = i32.wrap(blocks.load_le32(4 * at))
+    samples[at] = F32(((both <<% 16) >> 16) + (both >> 16)) / 65_536.0
+  }
 }
 
 fn read_sample(edit input: cursor.Cursor, encoding: Encoding) -> F64 {

@@ -73,3 +73,15 @@ test "a written file has the standard header, and loud samples clip" {
   body = concat(["WAVE", chunk("fmt ", format_body(1, 16)), chunk("data", [0xff, 0x7f, 0, 0x80])])
   expect encode(Sound { rate: 8000, samples: [2.0, -2.0] }) == chunk("RIFF", body)
 }
+
+test "16-bit samples are read as the same ones with 32 bits are" (levels: List<i16>) {
+  channels: u16 = each(1, 2, 3)
+  var narrow = List<u8>(), wide = List<u8>()
+  for level in levels[..levels.size / channels * channels] {
+    narrow.put_le16(u16.wrap(level))
+    wide.put_le32(u32.wrap(level) <<% 16)
+  }
+
+  expect decoded(format_body(1, 16, channels), narrow)
+    == decoded(format_body(1, 32, channels), wide)
+}
