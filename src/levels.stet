@@ -5,7 +5,7 @@ import ./plain
 import ./pulses { Frame, PulseRate, Source, all_frames, frame_size, full_swing }
 import ./resampling { Resampler }
 import ./rows { Row, lane_count, zeros }
-import ./sound { Sound, Volume }
+import ./sound { Signal, Volume }
 
 const piece_frames = 16
 const piece_size = piece_frames * frame_size
@@ -13,25 +13,31 @@ const piece_rows = piece_size / lane_count
 type Piece = [Row; piece_rows]
 
 // A sound at the pulse rate. It's scaled first, which keeps huge samples from overflowing.
-type Resampled { samples: [F32], sample_peak: F32, resampler: Resampler, size: Size }
+type Resampled { signal: Signal, sample_peak: F32, resampler: Resampler, size: Size }
 
 // Resampling can raise the peak, so that's found and divided out again.
 pub type Levels { resampled: Resampled, peak: F32, loudest: F32 }
 
-pub fn Levels.new(sound: Sound, rate: PulseRate, volume: Volume) -> Levels {
-  tested claim if sound.samples.all(sample => sample.is_finite()) {
-    all_frames(result) == plain.frames(sound, rate, volume)
+pub fn Levels.new(signal: Signal, rate: PulseRate, volume: Volume) -> Levels {
+  tested claim if signal.to_sound().samples.all(sample => sample.is_finite()) {
+    all_frames(result) == plain.frames(signal.to_sound(), rate, volume)
   }
 
-  resampler = Resampler(sound.rate, rate)
-  size = sound.size_at(rate)
-  source_peaks = parallel.filled_by(size.ceil_div(piece_size), piece => {
-    (start, count) = resampler.window(piece * piece_size, piece_rows)
-    largest(sound.samples[max(start, 0)..min(start + count, sound.samples.size)])
+  resampler = Resampler(signal.rate, rate)
+  size = signal.size_at(rate)
+  var source_peaks = List.filled(size.ceil_div(piece_size), F32(0))
+  source_peaks.parallel_chunks(256, (first, edit peaks) => {
+    var window = List<F32>()
+    for at, edit source_peak in peaks {
+      (start, count) = resampler.window((first + at) * piece_size, piece_rows)
+      window.grow_to(count, 0.0)
+      signal.read(start, edit window[..count])
+      source_peak = largest(window[..count])
+    }
   })
 
   sample_peak = as_divisor(largest(source_peaks))
-  resampled = Resampled { samples: sound.samples, sample_peak, resampler, size }
+  resampled = Resampled { signal, sample_peak, resampler, size }
   peak = as_divisor(resampled.peak(source_peaks))
   Levels { resampled, peak, loudest: (full_swing - 1.0) * F32(volume) / 100.0 }
 }
@@ -100,11 +106,9 @@ simd fn largest_in_rows(samples: Piece) -> F32 {
 simd fn Resampled.fill(self, first: Size, edit window: List<F32>, edit out: Piece) {
   (start, count) = @resampler.window(first, piece_rows)
   window.grow_to(count, 0.0)
-  inside = @samples[max(start, 0)..min(start + count, @samples.size)]
-  if inside.size < count { window.fill(0.0) }
-  edit scaled = window[max(-start, 0)..][..inside.size]
+  @signal.read(start, edit window)
   sample_peak = @sample_peak
-  for at in 0..inside.size { scaled[at] = inside[at] / sample_peak }
+  for edit sample in window { sample /= sample_peak }
 
   @resampler.fill(window, first, edit out)
   for at in min(@size - first, piece_size)..piece_size {

@@ -1,6 +1,6 @@
 import sim
 import ./signals { beep }
-import ./sound { SampleRate }
+import ./sound { SampleRate, Sound }
 
 fn peak_level(frames: [Frame]) -> Int? {
   frames.flat_map(frame => frame.map(level => Int(level).abs())).max()
@@ -9,15 +9,15 @@ fn peak_level(frames: [Frame]) -> Int? {
 test "however loud or faint a sound is, its peak is at the chosen volume" {
   sound = beep(1000.0, 8000, each(F32.smallest_normal(), 1.0, F32.max_value()))
   (volume, level) = each((1, 328), (50, 16_384), (100, 32_767))
-  expect peak_level(all_frames(Levels(sound, 100_000, volume))) == level
+  expect peak_level(all_frames(Levels(sound.signal(), 100_000, volume))) == level
 }
 
-expect peak_level(all_frames(Levels(beep(0.0, 8000), 100_000, 50))) == 0
+expect peak_level(all_frames(Levels(beep(0.0, 8000).signal(), 100_000, 50))) == 0
 
 test "the frames just cover the sound" (size: u8, from: SampleRate, to: PulseRate) {
   count = Int(size % 8)
   sound = Sound { rate: from, samples: List.filled(count, F32(0.5)) }
-  frames = all_frames(Levels(sound, to, 100))
+  frames = all_frames(Levels(sound.signal(), to, 100))
   expect (frames.size - 1) * 32 * from < count * to <= frames.size * 32 * from
 }
 
@@ -31,7 +31,7 @@ test "the peak is found where fainter samples ring louder than the largest one" 
   }
 
   sound = Sound { rate: 48_000, samples }
-  frames = all_frames(Levels(sound, 384_000, 100))
+  frames = all_frames(Levels(sound.signal(), 384_000, 100))
   expect frames == plain.frames(sound, 384_000, 100)
   expect peak_level(frames[98..102]) == 32_767
 }
@@ -51,6 +51,6 @@ test "bursts of noise give the plain levels, from any frame on" (volume: Volume)
   expected = plain.frames(sound, to, volume)
   first = Sim.below(expected.size)
   var frames = List.filled(expected.size - first, [i16(0); frame_size])
-  Levels(sound, to, volume).fill(first, edit frames)
+  Levels(sound.signal(), to, volume).fill(first, edit frames)
   expect frames == expected[first..]
 }

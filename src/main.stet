@@ -9,7 +9,7 @@ import ./preview
 import ./pulses { PulseRate }
 import ./report
 import ./shaping
-import ./sound { Sound, Volume }
+import ./sound { Signal, Volume }
 import ./wav
 
 // Turns an animal call into on-off pulses for a toy buzzer.
@@ -34,7 +34,7 @@ type Failure = bad_input(Text) | write_failed(Text)
 fn pulses_path(folder: Path) -> Path { "{folder}/pulses.bin" }
 fn preview_path(folder: Path) -> Path { "{folder}/preview.wav" }
 
-fn read_recording(path: Path, folder: Path) -> Sound {
+fn read_recording(path: Path, folder: Path) -> wav.Recording {
   contents = io.read(path) catch e { fail Failure.bad_input("{e}") }
   for output in [pulses_path(folder), preview_path(folder)] {
     is_output = io.is_same_file(path, output) catch e { fail Failure.write_failed("{e}") }
@@ -43,7 +43,7 @@ fn read_recording(path: Path, folder: Path) -> Sound {
     }
   }
 
-  wav.decode(contents) catch e {
+  wav.open(contents) catch e {
     fail Failure.bad_input("can't use the recording: {e.message}")
   }
 }
@@ -59,22 +59,25 @@ fn save(folder: Path, train: [u32], rate: PulseRate) {
   io.save(preview_path(folder), preview_file)
 }
 
-fn run(options: Options) {
-  folder = options.out.path()
-  rate = options.rate
-  call = match options.source {
-    :moo => Call.moo.sound()
-    :meow => Call.meow.sound()
-    :chirp => Call.chirp.sound()
-    :file(file) => read_recording(file.path(), folder)
-  }
-
-  if call.samples.is_empty() { fail Failure.bad_input("the recording is empty") }
-  if call.size_at(rate) > pulses.max_pulses {
+fn hold_contest(signal: Signal, options: Options) -> contest.Results {
+  if signal.size() == 0 { fail Failure.bad_input("the recording is empty") }
+  if signal.size_at(options.rate) > pulses.max_pulses {
     fail Failure.bad_input("the recording is too long for a pulse file")
   }
 
-  results = contest.hold(Levels(call, rate, options.volume), shaping.shapers(), rate)
+  contest.hold(Levels(signal, options.rate, options.volume), shaping.shapers(), options.rate)
+}
+
+fn run(options: Options) {
+  folder = options.out.path()
+  rate = options.rate
+  results = match options.source {
+    :moo => hold_contest(Call.moo.sound().signal(), options)
+    :meow => hold_contest(Call.meow.sound().signal(), options)
+    :chirp => hold_contest(Call.chirp.sound().signal(), options)
+    :file(file) => hold_contest(read_recording(file.path(), folder).signal(), options)
+  }
+
   save(folder, results.winning_pulses, rate) catch e { fail Failure.write_failed("{e}") }
   io.with_stdout(print => print(report.text(results, rate))) catch e {
     fail Failure.write_failed("{e}")

@@ -4,6 +4,7 @@ import ./hearing { Filter }
 import ./modulator
 import ./plain
 import ./signals { Stored }
+import ./sound { Sound }
 
 fn beep() -> List<u8> {
   wav.encode(Sound { rate: 8000, samples: List.filled_by(24, at => (F32(at) / 2.0).sin()) })

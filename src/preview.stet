@@ -21,10 +21,10 @@ pub fn encode(train: [u32], rate: PulseRate) -> List<u8> {
 
   resampler = Resampler(rate, preview_rate)
   sample_count = (train.size * frame_size * preview_rate).ceil_div(rate)
-  var file = wav.header(preview_rate, sample_count)
-  header_size = file.size
-  file.grow_by(2 * sample_count, 0)
-  file[header_size..].parallel_chunks(job_bytes, (job_at, edit job) => {
+  header = wav.header(preview_rate, sample_count)
+  var file = List.filled(header.size + 2 * sample_count, u8(0))
+  file[..header.size].copy_from(header)
+  file[header.size..].parallel_chunks(job_bytes, (job_at, edit job) => {
     var swings = List<F32>(), samples = [zeros; piece_rows]
     for at in 0..job.size by piece_bytes {
       first = (job_at + at) / 2

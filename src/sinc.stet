@@ -1,5 +1,6 @@
 // The weights of the resampling filter: an ideal low-pass filter under a Blackman window.
 import math { pi }
+import parallel
 import ./rows { Row, lane_count, zeros }
 import ./sound { SampleRate }
 
@@ -22,13 +23,15 @@ pub fn Sinc.new(from: SampleRate, to: SampleRate) -> Sinc {
   scale = F64(lower_rate) / F64(from)
   taps = 2 * reach
   row_count = taps.ceil_div(lane_count)
-  var weights = List.filled(phases * row_count, zeros)
-  weights.parallel_chunks(row_count, (start, edit rows) => {
-    center = F64(reach - 1) + F64(start / row_count) / F64(phases)
-    for tap in 0..taps {
-      weight = scale * windowed_sinc(scale * (F64(tap) - center))
-      rows[tap / lane_count][tap % lane_count] = F32(weight)
+  weights = parallel.filled_by(phases * row_count, at => {
+    center = F64(reach - 1) + F64(at / row_count) / F64(phases)
+    first = at % row_count * lane_count
+    var row = zeros
+    for tap in first..min(first + lane_count, taps) {
+      row[tap - first] = F32(scale * windowed_sinc(scale * (F64(tap) - center)))
     }
+
+    row
   })
 
   Sinc { taps, phases, weights }

@@ -10,3 +10,56 @@ pub data Sound { rate: SampleRate, samples: List<F32> }
 
 // How many samples it takes to cover this sound at another rate.
 pub fn Sound.size_at(self, rate: SampleRate) -> Size { (@samples.size * rate).ceil_div(@rate) }
+
+// A sound that's read where it lies. Most recordings have 16 bits and one or two channels, and
+// reading those from the file's bytes saves making a copy of them.
+pub data Signal { rate: SampleRate, samples: Samples }
+pub type Samples = floats([F32]) | mono16([u8]) | stereo16([u8])
+
+pub fn Sound.signal(self) -> Signal { Signal { rate: @rate, samples: :floats(@samples) } }
+
+pub fn Signal.size(self) -> Size {
+  match @samples {
+    :floats(samples) => samples.size
+    :mono16(bytes) => bytes.size / 2
+    :stereo16(bytes) => bytes.size / 4
+  }
+}
+
+pub fn Signal.size_at(self, rate: SampleRate) -> Size { (@size() * rate).ceil_div(@rate) }
+
+// Fills `out` with the samples from `start` on. There's silence before and after the sound.
+pub simd fn Signal.read(self, start: Int, edit out: [F32]) {
+  (first, end) = (max(start, 0), min(start + out.size, @size()))
+  if end - first < out.size { out.fill(0.0) }
+  if end <= first { return }
+
+  edit inside = out[first - start..end - start]
+  match @samples {
+    :floats(samples) => inside.copy_from(samples[first..end])
+    :mono16(bytes) => read_mono(bytes[2 * first..], edit inside)
+    :stereo16(bytes) => mix_stereo(bytes[4 * first..], edit inside)
+  }
+}
+
+inline fn read_mono(bytes: [u8], edit out: [F32]) {
+  require bytes.size >= 2 * out.size
+
+  for at in 0..out.size { out[at] = F32(i16.wrap(bytes.load_le16(2 * at))) / 32_768.0 }
+}
+
+// The sum of two channels is exact in an F32, so this is the same as mixing them in an F64.
+inline fn mix_stereo(bytes: [u8], edit out: [F32]) {
+  require bytes.size >= 4 * out.size
+
+  for at in 0..out.size {
+    both = i32.wrap(bytes.load_le32(4 * at))
+    out[at] = F32(((both <<% 16) >> 16) + (both >> 16)) / 65_536.0
+  }
+}
+
+pub fn Signal.to_sound(self) -> Sound {
+  var samples = List.filled(@size(), F32(0))
+  @read(0, edit samples)
+  Sound { rate: @rate, samples }
+}

@@ -1,6 +1,6 @@
 // Reads and writes WAV files.
 import cursor
-import ./sound { SampleRate, Sound }
+import ./sound { SampleRate, Samples, Signal, Sound }
 
 pub table Problem | message: LogLine {
   not_wav         | "it isn't a WAV file"
@@ -22,12 +22,45 @@ table Encoding | size: Size {
 
 type Format { encoding: Encoding, channels: u16, rate: SampleRate } where channels > 0
 
+fn Format.block_size(self) -> Size { @channels * @encoding.size }
+
 const integer_tag = 1
 const float_tag = 3
 const extensible_tag = 0xfffe
 
 // A program that writes to a pipe can't go back to fill in the size, and leaves this.
 const unknown_size = 0xffff_ffff
+
+// Where a file's samples are, and how they're stored.
+type Layout { format: Format, start: Size, end: Size }
+
+// A file that has been checked. It's only decoded if its samples can't be read where they lie.
+pub type Recording = decoded(Sound) | in_place(file: List<u8>, layout: Layout)
+
+pub fn open(take file: List<u8>) -> Recording {
+  claim never panics
+  claim if succeeds and result is :decoded(sound) {
+    every sample in sound.samples { sample.is_finite() }
+  }
+
+  layout = read_layout(file)
+  if layout.format.encoding is :signed16 and layout.format.channels <= 2 {
+    :in_place(file, layout)
+  } else {
+    :decoded(decode(file))
+  }
+}
+
+pub fn Recording.signal(self) -> Signal {
+  match self {
+    :decoded(sound) => sound.signal()
+    :in_place(file, layout) => {
+      bytes = file[layout.start..layout.end]
+      samples: Samples = if layout.format.channels == 1 { :mono16(bytes) } else { :stereo16(bytes) }
+      Signal { rate: layout.format.rate, samples }
+    }
+  }
+}
 
 // Mixes all of the file's channels into one.
 pub fn decode(file: [u8]) -> Sound {
@@ -36,25 +69,40 @@ pub fn decode(file: [u8]) -> Sound {
     every sample in result.samples { sample.is_finite() }
   }
 
+  layout = read_layout(file)
+  read_samples(file[layout.start..layout.end], layout.format) catch cursor.Error(_) {
+    fail Problem.cut_short
+  }
+}
+
+fn read_layout(file: [u8]) -> Layout {
+  claim if succeeds { result.start <= result.end <= file.size }
+
   if file.size < 12 or not file.starts_with("RIFF") or not file[8..].starts_with("WAVE") {
     fail Problem.not_wav
   }
 
-  read_chunks(file[12..]) catch cursor.Error(_) { fail Problem.cut_short }
+  read_chunks(file) catch cursor.Error(_) { fail Problem.cut_short }
 }
 
-fn read_chunks(chunks: [u8]) -> Sound {
-  var input = cursor.new(chunks), format: Format? = none
+fn read_chunks(file: [u8]) -> Layout {
+  require file.size >= 12
+  claim if succeeds { result.start <= result.end <= file.size }
+
+  var input = cursor.new(file[12..]), found: Format? = none
   loop {
     name = input.bytes(4)
     size = input.le32()
     if name == "data".bytes {
+      start = file.size - input.rest.size
       samples = if size == unknown_size { input.rest } else { input.bytes(size) }
-      return read_samples(samples, format else fail Problem.damaged)
+      format = found else fail Problem.damaged
+      if samples.size % format.block_size() != 0 { fail Problem.damaged }
+      return Layout { format, start, end: start + samples.size }
     }
 
     body = input.bytes(size)
-    if name == "fmt ".bytes { format = read_format(body) }
+    if name == "fmt ".bytes { found = read_format(body) }
     _ = input.bytes(size % 2)  // Chunks are padded to an even size.
   }
 }
@@ -82,14 +130,8 @@ table find_encoding(tag: u16, bits: u16) -> Encoding? {
 }
 
 fn read_samples(chunk: [u8], format: Format) -> Sound {
-  block_size = format.channels * format.encoding.size
-  if chunk.size % block_size != 0 { fail Problem.damaged }
-  if format.encoding is :signed16 and format.channels <= 2 {
-    return Sound { rate: format.rate, samples: read_16_bit(chunk, is_stereo: format.channels == 2) }
-  }
-
   var input = cursor.new(chunk), samples = List<F32>()
-  for _ in 0..chunk.size / block_size {
+  for _ in 0..chunk.size / format.block_size() {
     var total = 0.0
     for _ in 0..format.channels { total += read_sample(edit input, format.encoding) }
     sample = F32(total / F64(format.channels))
@@ -98,35 +140,6 @@ fn read_samples(chunk: [u8], format: Format) -> Sound {
   }
 
   Sound { rate: format.rate, samples }
-}
-
-// Most recordings are like this. Their sums and quotients are exact in an F32.
-fn read_16_bit(chunk: [u8], is_stereo: Bool) -> List<F32> {
-  block_size = if is_stereo { 4 } else { 2 }
-  var samples = List.filled(chunk.size / block_size, F32(0))
-  samples.parallel_chunks(16_384, (first, edit part) => {
-    blocks = chunk[first * block_size..]
-    if is_stereo { mix_stereo(blocks, edit part) } else { read_mono(blocks, edit part) }
-  })
-
-  samples
-}
-
-simd fn read_mono(blocks: [u8], edit samples: [F32]) {
-  require blocks.size >= 2 * samples.size
-
-  for at in 0..samples.size {
-    samples[at] = F32(i16.wrap(blocks.load_le16(2 * at))) / 32_768.0
-  }
-}
-
-simd fn mix_stereo(blocks: [u8], edit samples: [F32]) {
-  require blocks.size >= 4 * samples.size
-
-  for at in 0..samples.size {
-    both = i32.wrap(blocks.load_le32(4 * at))
-    samples[at] = F32(((both <<% 16) >> 16) + (both >> 16)) / 65_536.0
-  }
 }
 
 fn read_sample(edit input: cursor.Cursor, encoding: Encoding) -> F64 {

@@ -74,14 +74,28 @@ test "a written file has the standard header, and loud samples clip" {
   expect encode(Sound { rate: 8000, samples: [2.0, -2.0] }) == chunk("RIFF", body)
 }
 
-test "16-bit samples are read as the same ones with 32 bits are" (levels: List<i16>) {
+test "samples that are read in place are the ones that decoding gives" (levels: List<i16>) {
   channels: u16 = each(1, 2, 3)
-  var narrow = List<u8>(), wide = List<u8>()
-  for level in levels[..levels.size / channels * channels] {
-    narrow.put_le16(u16.wrap(level))
-    wide.put_le32(u32.wrap(level) <<% 16)
-  }
+  var samples = List<u8>()
+  for level in levels[..levels.size / channels * channels] { samples.put_le16(u16.wrap(level)) }
+  file = wav_file(format_body(1, 16, channels), samples) + chunk("LIST", "after")
+  recording = open(file)
+  expect (recording is :in_place(_, _)) == (channels <= 2)
+  expect recording.signal().to_sound() == decode(file)
+}
 
-  expect decoded(format_body(1, 16, channels), narrow)
-    == decoded(format_body(1, 32, channels), wide)
+test "any part of a recording can be read, with silence around it" {
+  recording = open(wav_file(format_body(1, 16, each(1, 2)), List.filled_by(200, at => u8(at + 1))))
+  whole = recording.signal().to_sound().samples
+  start = each(-60, -3, 0, 7, 48, 99, 100, 200)
+  var part = List.filled(40, F32(9))
+  recording.signal().read(start, edit part)
+  expect part == List.filled_by(40, at => whole.get(start + at) else 0.0)
+}
+
+test "opening refuses just what decoding does" {
+  file = wav_file(format_body(1, 16, channels: 2), [1, 2, 3, 4])
+  for size in 12..file.size { expect open(copy file[..size]) fails :cut_short }
+  expect open(wav_file(format_body(1, 16, channels: 2), [1, 2])) fails :damaged
+  expect open(wav_file(format_body(3, 32), F32.nan().bits().le_bytes())) fails :bad_sample
 }

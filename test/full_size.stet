@@ -35,7 +35,7 @@ fn main() -> u8 {
 
 fn difference(sound: Sound, settings: [Setting], rate: Int) -> Text? {
   frames = plain.frames(sound, rate, 60)
-  levels = Levels(sound, rate, 60)
+  levels = Levels(sound.signal(), rate, 60)
   if all_frames(levels) != frames { return "a level" }
 
   feedbacks = settings.map(setting => setting.feedback(rate))
