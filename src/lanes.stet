@@ -45,6 +45,8 @@ inline fn Feedbacks.step(
 
   for k in 0..lane_count { if_on[k] = kept[k] + error_if_on[k] }
   for k in 0..lane_count { if_off[k] = kept[k] + error_if_off[k] }
+
+  // These are written out, since a loop over the integrators would keep them in memory.
   for k in 0..lane_count {
     sums[3][k] += sums[2][k]
     sums[2][k] += sums[1][k]
@@ -135,15 +137,21 @@ pub simd fn Group.run(edit self, frames: [Frame], filter: Filter) {
     waiting[(turn + 1) % 2].set(frames[min(turn + 1, frames.size - 1)])
     inputs = waiting[turn % 2]
     var drive = zeros
-    for at in 0..frame_size {
-      error_if_on = [inputs.errors_if_on[at]; lane_count]
-      error_if_off = [inputs.errors_if_off[at]; lane_count]
-      drive = @feedbacks.step(edit sums, [inputs.levels[at]; lane_count], error_if_on, error_if_off)
-      ears.step(filter)
-      ears.error = choose(drive, error_if_on, error_if_off)
-      if at == hearing_delay - 1 {
-        for k in 0..lane_count { totals[k] += F64(ears.energy[k]) }
-        ears.energy = zeros
+
+    // As one loop, this isn't unrolled for AVX2, and takes half as long again there.
+    for quartet in 0..frame_size / 4 {
+      for step in 0..4 {
+        at = 4 * quartet + step
+        error_if_on = [inputs.errors_if_on[at]; lane_count]
+        error_if_off = [inputs.errors_if_off[at]; lane_count]
+        drive =
+          @feedbacks.step(edit sums, [inputs.levels[at]; lane_count], error_if_on, error_if_off)
+        ears.step(filter)
+        ears.error = choose(drive, error_if_on, error_if_off)
+        if at == hearing_delay - 1 {
+          for k in 0..lane_count { totals[k] += F64(ears.energy[k]) }
+          ears.energy = zeros
+        }
       }
     }
 
