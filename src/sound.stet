@@ -30,6 +30,12 @@ pub fn Signal.size_at(self, rate: SampleRate) -> Size { (@size() * rate).ceil_di
 
 // Fills `out` with the samples from `start` on. There's silence before and after the sound.
 pub simd fn Signal.read(self, start: Int, edit out: [F32]) {
+  require -(1 << 56) <= start <= 1 << 56
+  claim never panics
+  claim if @samples is not :floats(_) {
+    every sample in out { sample.is_finite() }
+  }
+
   (first, end) = (max(start, 0), min(start + out.size, @size()))
   if end - first < out.size { out.fill(0.0) }
   if end <= first { return }
@@ -44,6 +50,7 @@ pub simd fn Signal.read(self, start: Int, edit out: [F32]) {
 
 inline fn read_mono(bytes: [u8], edit out: [F32]) {
   require bytes.size >= 2 * out.size
+  claim every sample in out { sample.is_finite() }
 
   for at in 0..out.size { out[at] = F32(i16.wrap(bytes.load_le16(2 * at))) / 32_768.0 }
 }
@@ -51,6 +58,7 @@ inline fn read_mono(bytes: [u8], edit out: [F32]) {
 // The sum of two channels is exact in an F32, so this is the same as mixing them in an F64.
 inline fn mix_stereo(bytes: [u8], edit out: [F32]) {
   require bytes.size >= 4 * out.size
+  claim every sample in out { sample.is_finite() }
 
   for at in 0..out.size {
     both = i32.wrap(bytes.load_le32(4 * at))

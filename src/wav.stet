@@ -35,7 +35,8 @@ const unknown_size = 0xffff_ffff
 type Layout { format: Format, start: Size, end: Size }
 
 // A file that has been checked. It's only decoded if its samples can't be read where they lie.
-pub type Recording = decoded(Sound) | in_place(file: List<u8>, layout: Layout)
+pub type Recording = decoded(Sound) | in_place(InPlace)
+type InPlace { file: List<u8>, layout: Layout } where layout.start <= layout.end <= file.size
 
 pub fn open(take file: List<u8>) -> Recording {
   claim never panics
@@ -45,16 +46,18 @@ pub fn open(take file: List<u8>) -> Recording {
 
   layout = read_layout(file)
   if layout.format.encoding is :signed16 and layout.format.channels <= 2 {
-    :in_place(file, layout)
+    :in_place(InPlace { file, layout })
   } else {
     :decoded(decode(file))
   }
 }
 
 pub fn Recording.signal(self) -> Signal {
+  claim never panics
+
   match self {
     :decoded(sound) => sound.signal()
-    :in_place(file, layout) => {
+    :in_place(InPlace { file, layout }) => {
       bytes = file[layout.start..layout.end]
       samples: Samples = if layout.format.channels == 1 { :mono16(bytes) } else { :stereo16(bytes) }
       Signal { rate: layout.format.rate, samples }

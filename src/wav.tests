@@ -80,7 +80,7 @@ test "samples that are read in place are the ones that decoding gives" (levels: 
   for level in levels[..levels.size / channels * channels] { samples.put_le16(u16.wrap(level)) }
   file = wav_file(format_body(1, 16, channels), samples) + chunk("LIST", "after")
   recording = open(file)
-  expect (recording is :in_place(_, _)) == (channels <= 2)
+  expect (recording is :in_place(_)) == (channels <= 2)
   expect recording.signal().to_sound() == decode(file)
 }
 
