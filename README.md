@@ -32,24 +32,38 @@ notch frequency (src/shaping.stet). A score is the power of the difference betwe
 pulses, weighted by the ITU-R 468 hearing curve (src/hearing.stet). 0 dB is a 1 kHz tone at full
 swing. A modulator that goes unstable scores infinity.
 
-src/modulator.stet is the plain loop, and src/bank.stet is the same arithmetic in 16 lanes, with a
-core for each 16. On five seconds of sound and four cores, the modulators take about 20 ms with
-AVX-512 and 35 ms with AVX2, against 1.1 s in plain loops on one core. The whole command takes 0.1
-to 0.2 s, and needs about 6 MB of memory for each second of sound.
+## How it's fast
+src/modulator.stet and src/plain.stet are the plain code, which defines every bit of the results.
+The command runs these in their place:
+- src/levels.stet brings the sound to the pulse rate a piece at a time, with src/resampling.stet.
+  The three calls are synthesized when the program is built.
+- src/bank.stet gives a core to each group of 16 modulators (src/lanes.stet), and works out the
+  levels on another. It keeps no pulses, but only the levels, at about four bits each
+  (src/tape.stet), and the integrators at every so many pulses.
+- From those it runs the winner again, on many parts of the sound at once, and src/preview.stet
+  filters its pulses.
+
+On four cores with AVX-512, five seconds of sound take about 20 ms and 6.5 MB, and ten minutes take
+2.5 s and 240 MB. Most of that time is the modulators', at about 13 cycles a pulse. With only AVX2,
+it takes twice as long.
 
 ## What's proved and what's tested
 Proved, for every input:
 - The winner has the lowest score, and a tie goes to the earlier contestant.
 - Simple thresholding is always a contestant, and the winner never scores worse than it.
-- Decoding a WAV file can't panic, and never gives a sample that's infinite or not a number.
+- Opening a WAV file and reading its samples can't panic, and never give a sample that's infinite or
+  not a number.
 
 Only tested:
 - Each lane gives exactly its plain loop's pulses and score, on generated input and on whole calls,
-  even beside lanes that overflow or turn to NaN.
+  even beside lanes that overflow or turn to NaN, and in whatever order the cores finish.
+- The levels and the preview are exactly the plain code's, and a recording that's read in place
+  gives the samples that decoding it would.
 - The scores themselves are right, an unstable modulator doesn't win, and the hearing filter follows
   the standard's table.
 - The saved files are the winner's, two runs don't mix their files, and a recording isn't
   overwritten.
 - The calls, the resampling and the file formats.
 
-Checked on every run: no score is NaN, and there's an outcome for each setting.
+Checked on every run: no score is NaN, there's a score for each setting, and no part of the sound is
+louder than the peak that it was scaled by.
