@@ -130,17 +130,21 @@ pub Levels is Source {
   }
 }
 
-// No sample is above the peak, so the clamp never changes a level. It's there since `to_int` isn't
-// vectorized.
+// Only the clamping conversion is vectorized. A level that it would change is noted, and panics
+// after the loop.
 simd fn round(samples: Piece, peak: F32, loudest: F32, edit frames: [Frame]) {
   require frames.size <= piece_frames
 
+  var misfits = [u32(0); lane_count]
   for at, edit frame in frames {
     for half in 0..2 {
       for k in 0..lane_count {
         level = (samples[2 * at + half][k] / peak * loudest).round_half_even()
-        frame[half * lane_count + k] = i16(level.to_int_clamped(-32_768, 32_767))
+        misfits[k] |= if level.abs() <= 32_767.0 { 0 } else { 1 }
+        frame[half * lane_count + k] = i16(level.to_int_clamped(-32_767, 32_767))
       }
     }
   }
+
+  if misfits != [0; lane_count] { panic("every level fits in 16 bits") }
 }

@@ -41,15 +41,14 @@ inline fn Positions.all_at(distance: Size, to: SampleRate, phases: Size) -> Posi
   }
 }
 
-// Adds with carries, which needs no division. Phases and rests are under a million, and `fill`
-// limits a window's size, so nothing wraps.
+// Adds with carries, which needs no division.
 inline fn Positions.advance(edit self, step: Positions, to: u32, phases: u32) {
   for k in 0..lane_count {
-    rest = @rest[k] +% step.rest[k]
-    phase = @phase[k] +% step.phase[k] +% (if rest >= to { 1 } else { 0 })
-    @sample[k] = @sample[k] +% step.sample[k] +% (if phase >= phases { 1 } else { 0 })
-    @phase[k] = if phase >= phases { phase -% phases } else { phase }
-    @rest[k] = if rest >= to { rest -% to } else { rest }
+    rest = @rest[k] + step.rest[k]
+    phase = @phase[k] + step.phase[k] + (if rest >= to { 1 } else { 0 })
+    @sample[k] = @sample[k] + step.sample[k] + (if phase >= phases { 1 } else { 0 })
+    @phase[k] = if phase >= phases { phase - phases } else { phase }
+    @rest[k] = if rest >= to { rest - to } else { rest }
   }
 }
 
@@ -67,7 +66,7 @@ pub fn Resampler.max_gain(self) -> F32 { 1.01 * @sinc.largest_sum() }
 
 // Fills `out` with the new samples from `first` on, given their window.
 pub simd fn Resampler.fill(self, window: [F32], first: Size, edit out: [Row]) {
-  require window.size >= @window(first, out.size).1, window.size < 1 << 31
+  require window.size >= @window(first, out.size).1
 
   // Every rise in rate has 32 taps, so that gets a copy of the code with no inner loop.
   if @sinc.taps == 32 {

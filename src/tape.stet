@@ -15,7 +15,8 @@ pub type Tile = [Numbers; frame_size]
 // One nibble of each number in a tile, eight to a word.
 type Plane = [[u32; lane_count]; frame_size / 8]
 
-// Each round of differences can double a number, so these take at most 20 bits, and nothing wraps.
+// Differences are taken modulo 2^32, and the sums that play them back undo that exactly. Each round
+// can double a number, so they take at most 20 bits.
 const rounds = 4
 
 pub type Tape {
