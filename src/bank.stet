@@ -52,6 +52,15 @@ pub fn run_together<S: Source>(
     finish: (agenda, result) => agenda.finish(result),
   )
 
+  Run(done, feedbacks, bounds, filter)
+}
+
+fn Run.new(
+  take done: Agenda,
+  feedbacks: [Feedback],
+  take bounds: List<Int>,
+  filter: Filter,
+) -> Run {
   var runners = List<Runner>(), tapes = List<Tape>()
   for runner in take done.runners { runners.push(runner else panic("every job has finished")) }
   for tape in take done.tapes { tapes.push(tape else panic("every block was fed")) }

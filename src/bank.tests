@@ -57,7 +57,7 @@ test "each lane matches a plain loop, however the sound is cut into blocks and t
 }
 
 // In a test, `work_through` finishes each job before it takes the next. So this plays its part.
-test "jobs that overlap and finish in any order give the plain scores" (length: u8) {
+test "jobs that overlap and finish in any order give the plain pulses and scores" (length: u8) {
   source = Stored { frames: tone(700.0, 0.5, length % 40) }
   feedbacks = real_feedbacks(test_rate)
   filter = Filter(test_rate)
@@ -71,9 +71,6 @@ test "jobs that overlap and finish in any order give the plain scores" (length: 
 
   expect agenda.tapes.all(tape => tape is not none)
   expect agenda.spare_buffers.size == max_blocks_in_memory
-  for at, feedback in feedbacks {
-    runner = agenda.runners[at / lane_count] else panic("a job didn't give its runner back")
-    expect runner.group.score(at % lane_count, filter)
-      == run_alone(source.frames, feedback, filter).score
-  }
+  expect Run(agenda, feedbacks, bounds, filter).outcomes()
+    == feedbacks.map(feedback => run_alone(source.frames, feedback, filter))
 }
