@@ -70,3 +70,36 @@ test "two runs into one folder leave a matching pair of files" with scenarios {
     scenarios.check_concurrent("file beep.wav -o toy", "file beep.wav -o toy --volume 20")
   })
 }
+
+// The contents of pulses.bin and preview.wav.
+fn saved_files(folder: Str) -> (List<u8>?, List<u8>?) {
+  (read_file_bytes("{folder}/pulses.bin"), read_file_bytes("{folder}/preview.wav"))
+}
+
+test "a save that's cut short never leaves part of a file, or another run's preview"
+    with scenarios {
+  has_earlier_run = each(false, true)
+  with_tool(() => {
+    expect run_command("file beep.wav -o spare").exit_code == 0
+    if has_earlier_run {
+      expect run_command("file beep.wav -o toy --volume 20").exit_code == 0
+    }
+
+    (earlier, finished) = (saved_files("toy"), saved_files("spare"))
+    expect earlier.0 != finished.0 and earlier.1 != finished.1
+
+    exit_code = simulate(() => run_command("file beep.wav -o toy")).exit_code
+    left = saved_files("toy")
+    expect left == earlier
+      or left == (earlier.0, none)
+      or left == (finished.0, none)
+      or left == finished
+    if exit_code == 0 { expect left == finished }
+    expect read_file_bytes("beep.wav") == beep()
+
+    // The next run finishes the job, and its files survive a power loss.
+    expect run_command("file beep.wav -o toy").exit_code == 0
+    scenarios.power_loss()
+    expect saved_files("toy") == finished
+  })
+}
