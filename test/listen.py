@@ -1,6 +1,6 @@
 #!/usr/bin/env python3
 """Judges the built program's files by README.md's description, with none of its code."""
-import math, os, struct, subprocess, wave
+import cmath, math, os, re, struct, subprocess, wave
 
 RATE, HZ = 384_000, 1000
 
@@ -28,6 +28,35 @@ def rms(samples):
     return math.sqrt(sum(sample * sample for sample in samples) / len(samples))
 
 
+def saved_pulses():
+    with open("toy/pulses.bin", "rb") as saved:
+        return [1 if byte & (128 >> bit) else -1 for byte in saved.read()[12:] for bit in range(8)]
+
+
+def spectrum(samples):
+    if len(samples) == 1:
+        return samples
+    evens, odds = spectrum(samples[::2]), spectrum(samples[1::2])
+    turned = [odd * cmath.exp(-1j * math.tau * k / len(samples)) for k, odd in enumerate(odds)]
+    return [a + b for a, b in zip(evens, turned)] + [a - b for a, b in zip(evens, turned)]
+
+
+def hearing(hz):
+    """The response of the circuit in ITU-R 468, at any scale."""
+    real = 1 - 1.363894795e-7 * hz**2 + 2.043828334e-15 * hz**4 - 4.737338981e-24 * hz**6
+    imaginary = 5.559488023e-4 * hz - 2.118150888e-11 * hz**3 + 1.306612257e-19 * hz**5
+    return hz / math.hypot(real, imaginary)
+
+
+def audible_error(levels, pulses):
+    """In decibels, by way of the spectrum. The silence that's added lets the filter ring out."""
+    errors = [level - pulse for level, pulse in zip(levels, pulses)]
+    size = 1 << len(errors).bit_length()
+    bins = spectrum(errors + [0] * (size - len(errors)))[: size // 2]
+    energy = 2 / size * sum(abs(x * hearing(k * RATE / size)) ** 2 for k, x in enumerate(bins))
+    return 10 * math.log10(energy / len(errors) / (hearing(1000) ** 2 / 2))
+
+
 second = b"".join(struct.pack("<h", round(9000 * x)) for x in tone(44_100, 44_100))
 result = run(second * 5, 44_100)
 assert result.returncode == 0, result.stderr
@@ -35,7 +64,7 @@ assert result.returncode == 0, result.stderr
 # The pulses hold the tone at half of the swing.
 with open("toy/pulses.bin", "rb") as saved:
     assert struct.unpack("<4sII", saved.read(12)) == (b"BUZZ", RATE, 5 * RATE)
-    pulses = [1 if byte & (128 >> bit) else -1 for byte in saved.read() for bit in range(8)]
+pulses = saved_pulses()
 assert len(pulses) == 5 * RATE
 peak = 2 * sum(pulse * x for pulse, x in zip(pulses, tone(len(pulses), RATE))) / len(pulses)
 assert abs(peak - 0.5) < 0.001, peak
@@ -55,6 +84,20 @@ row = next(line for line in result.stdout.splitlines() if line.endswith("  simpl
 assert abs(float(row.split()[1]) - 10 * math.log10(power)) < 0.2, row
 best = result.stdout.splitlines()[1]
 assert float(best.split()[1]) < -40, best
+
+# The printed figures are those of the saved pulses and of thresholding, on a tone that swells and
+# fades. It's recorded at the pulse rate, so the levels are known without resampling it. It's a
+# hair below 1 kHz, so that it doesn't cross zero right on a pulse.
+swell = [x * math.sin(math.pi * n / 64_000) for n, x in enumerate(tone(64_000, RATE + 1))]
+recording = b"".join(struct.pack("<h", round(32_767 * x)) for x in swell)
+for volume in 10, 50, 90:
+    report = run(recording, RATE, "--volume", str(volume)).stdout
+    levels = [round(32_767 * volume / 100 * x) / 32_768 for x in swell]
+    winner = audible_error(levels, saved_pulses())
+    thresholding = audible_error(levels, [1 if level > 0 else -1 for level in levels])
+    lead = re.search(r"^Its error is (.*) dB below simple thresholding's", report, re.M)[1]
+    assert abs(float(lead) - (thresholding - winner)) < 0.2, (lead, thresholding - winner)
+    assert abs(float(report.splitlines()[1].split()[1]) - winner) < 0.2, (report, winner)
 
 # Silence stays quiet.
 assert run(bytes(16_000), 8000).returncode == 0
