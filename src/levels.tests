@@ -36,6 +36,28 @@ test "the peak is found where fainter samples ring louder than the largest one" 
   expect peak_level(frames[98..102]) == 32_767
 }
 
+// Silence, with a click at its start. Later samples match the signs of one new sample's weights,
+// and are just large enough to make that one half a percent louder than the click rings.
+fn barely_louder_than_click(from: SampleRate, to: PulseRate, loudest_at: Size) -> Sound {
+  phases = plain.weights(from, to)
+  weights = phases[loudest_at * from % to * phases.size / to]
+  start = loudest_at * from / to - (weights.size / 2 - 1)
+  var sound = Sound { rate: from, samples: List.filled(start + weights.size, F32(0)) }
+  sound.samples[0] = 1.0
+  click = plain.resampled(sound, to).samples.map(sample => sample.abs()).max() else 0.0
+  size = 1.005 * click / weights.sum(weight => weight.abs())
+  for at, weight in weights { sound.samples[start + at] = size * weight.sign() }
+  sound
+}
+
+test "no piece that's barely louder is skipped, in any phase or at either end of the piece" {
+  (from, to) = each((48_000, 384_000), (44_100, 250_000), (192_000, 100_000))
+  sound = barely_louder_than_click(from, to, 3 * piece_size + each(-8..8))
+  frames = all_frames(Levels(sound.signal(), to, 100))
+  expect frames == plain.frames(sound, to, 100)
+  expect peak_level(frames[2 * piece_frames..]) == 32_767
+}
+
 test "bursts of noise give the plain levels, from any frame on" (volume: Volume) {
   from = sim.one_of([8000, 44_100, 48_000, 192_000, 1_000_000])
   to = sim.one_of([100_000, 250_000, 384_000, 1_000_000])

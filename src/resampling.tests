@@ -1,5 +1,6 @@
 import random
 import ./plain
+import ./pulses { PulseRate }
 import ./sound { Sound }
 
 // Compares the new samples from `first` to the end, on noise.
@@ -28,3 +29,17 @@ test "lowering a rate gives the plain samples, however many products are left ov
 test "any rates give the plain samples" (from: SampleRate, to: SampleRate, first: u8) {
   expect_plain_samples(from, to, first % 32 + 1, first % 32)
 }
+
+// A new sample is largest when each old one has the sign of its weight.
+fn expect_tight_gain(from: SampleRate, to: SampleRate) {
+  sums = plain.weights(from, to).map(weights => weights.sum(weight => F64(weight.abs())))
+  worst = sums.max() else panic("a filter has a phase")
+  expect 1.001 * worst <= F64(Resampler(from, to).max_gain()) <= 1.02 * worst
+}
+
+test "the bound on the gain is just above the worst phase's" {
+  from = each(1000, 8000, 44_100, 48_000, 192_000, 384_000, 999_999)
+  expect_tight_gain(from, each(100_000, 384_000))
+}
+
+test "so it is at any rates" (from: SampleRate, to: PulseRate) { expect_tight_gain(from, to) }
