@@ -1,6 +1,7 @@
 // The hearing filter. It follows ITU-R 468, the curve that broadcasters use to measure how much a
 // noise is noticed: it rises to a peak at 6.3 kHz, and falls steeply toward ultrasound.
 import math { tau }
+import ./model
 import ./pulses { PulseRate }
 
 // Two poles of the filter, as the weights of its last two outputs.
@@ -55,6 +56,9 @@ pub data Ear {
 
 // Takes the signal's next sample, and returns what's noticed of it.
 pub fn Ear.hear(edit self, filter: Filter, sample: F32) -> F32 {
+  claim identical(self, model.next_ear(filter, old self, sample))
+  claim identical(result, model.noticed(self))
+
   var signal = sample
   for at, section in filter.sections {
     signal = section.last.mul_add(@last[at], section.before_last.mul_add(@before_last[at], signal))

@@ -1,5 +1,6 @@
 // One modulator in a plain loop. This defines the pulses and the score of every setting.
 import ./hearing { Ear, Filter }
+import ./model { State }
 import ./pulses { Frame, Train, full_swing }
 import ./shaping { Feedback, max_order }
 
@@ -21,18 +22,43 @@ pub fn is_unstable(score: Score) -> Bool { score == F64.infinity() }
 pub const runaway_drive: F32 = 1000.0 * full_swing
 
 pub fn run_alone(frames: [Frame], feedback: Feedback, filter: Filter) -> Outcome {
+  claim model.is_train_of(feedback, frames, result.pulses)
+  claim result.score == model.score_of(model.final_state(feedback, filter, frames))
+
   var sums = [F32(0); max_order], ear = Ear {}
   var pulses = List<u32>(), score = 0.0
-  for frame in frames {
+  for done, frame in frames {
+    spec state = model.state_after(feedback, filter, State {}, frames, done)
+
+    invariant identical(sums, state.sums) and identical(ear, state.ear)
+    invariant identical(sums, model.sums_after(feedback, frames, done))
+    invariant if state.has_run_away {
+      score == F64.infinity() or score.is_nan()
+    } else {
+      identical(score, state.total)
+    }
+
+    invariant pulses.size == done
+    invariant every at in 0..done { pulses[at] == model.word_at(feedback, frames, at) }
+
     // An F32 would lose small terms over a whole sound, so it only adds up one frame.
     var word = u32(0), energy = F32(0), drive = F32(0)
-    for level in frame {
+    for count, level in frame {
+      spec played = model.play(feedback, state.sums, frame, count)
+      spec listened = model.listen(feedback, filter, state.sums, state.ear, frame, count)
+
+      invariant identical(sums, played.sums) and word == played.word
+      invariant identical(drive, played.last_drive)
+      invariant identical(ear, listened.ear) and identical(energy, listened.energy)
+
       drive = F32(level)
       for at in reverse 0..max_order { drive = feedback.weights[at].mul_add(sums[at], drive) }
+      prove identical(drive, model.drive_of(feedback, sums, F32(level)))
       is_on = drive > 0.0
       word = (word <<% 1) | (if is_on { 1 } else { 0 })
 
       error = F32(level) - (if is_on { full_swing } else { -full_swing })
+      prove identical(error, model.error_of(feedback, sums, F32(level)))
       sums = [
         (-feedback.resonance).mul_add(sums[1], sums[0]) + error,
         sums[1] + sums[0],
@@ -40,6 +66,7 @@ pub fn run_alone(frames: [Frame], feedback: Feedback, filter: Filter) -> Outcome
         sums[3] + sums[2],
       ]
 
+      prove identical(sums, model.next_sums(feedback, played.sums, F32(level)))
       heard = ear.hear(filter, error)
       energy = heard.mul_add(heard, energy)
     }
