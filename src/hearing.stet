@@ -6,6 +6,10 @@ import ./pulses { PulseRate }
 
 // Two poles of the filter, as the weights of its last two outputs.
 pub data Section { last: F32, before_last: F32 }
+  where keeps_silence(last) and keeps_silence(before_last)
+
+// Any finite weight does. The lanes rely on it, since they start their filters a few steps early.
+pub fn keeps_silence(weight: F32) -> Bool { weight.mul_add(0.0, 0.0).bits() == 0 }
 
 pub const section_count = 3
 
