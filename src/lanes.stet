@@ -8,7 +8,7 @@ import ./modulator { Score, runaway_drive }
 import ./pulses { Frame, frame_size, full_swing }
 import ./rows { Row, lane_count, zeros }
 import ./shaping { Feedback, max_order }
-import ./tape { Tape, track_size }
+import ./tape { Player, Tape, Tile, track_size }
 
 // A row for each integrator. This is all that a modulator's later pulses depend on.
 pub type Sums = [Row; max_order]
@@ -116,10 +116,8 @@ type Ears {
 // How many steps after its own an error is added to the energy.
 const hearing_delay = section_count + 1
 
-inline fn Ears.step(edit self, filter: Filter, error: Row) {
-  claim every k in 0..lane_count {
-    identical(@in_lane(k), (old self).in_lane(k).step(filter, error[k]))
-  }
+inline fn Ears.step(edit self, filter: Filter) {
+  claim every k in 0..lane_count { identical(@in_lane(k), (old self).in_lane(k).idle(filter)) }
 
   for k in 0..lane_count {
     heard = @last[section_count - 1][k] - @before_last[section_count - 1][k]
@@ -137,8 +135,6 @@ inline fn Ears.step(edit self, filter: Filter, error: Row) {
     @before_last[at] = @last[at]
     @last[at] = signal
   }
-
-  @error = error
 }
 
 type Totals = [F64; lane_count]
@@ -299,7 +295,8 @@ inline fn Feedbacks.score_pulse(
   error_if_on = [inputs.errors_if_on[at]; lane_count]
   error_if_off = [inputs.errors_if_off[at]; lane_count]
   drive = @step(edit sums, [inputs.levels[at]; lane_count], error_if_on, error_if_off)
-  ears.step(filter, choose(drive, error_if_on, error_if_off))
+  ears.step(filter)
+  ears.error = choose(drive, error_if_on, error_if_off)
   prove every k in 0..lane_count {
     spec error = model.error_of(@in_lane(k), sums_in_lane(old sums, k), inputs.levels[at])
     identical(ears.in_lane(k), (old ears).in_lane(k).step(filter, error))
@@ -337,7 +334,7 @@ pub fn Group.score(self, lane: Size, filter: Filter) -> Score {
   for done in 0..hearing_delay {
     invariant identical(ears.in_lane(lane), @ears.in_lane(lane).idled(filter, done))
 
-    ears.step(filter, zeros)
+    ears.step(filter)
   }
 
   proof drains(lane_of(@sums, @ears, @totals, lane), filter, @penalties[lane])
@@ -350,7 +347,11 @@ pub simd fn replay(tape: Tape, feedback: Feedback, starts: Sums, edit train: [u3
   feedbacks = Feedbacks([feedback; lane_count])
   var sums = copy starts
   size = track_size(tape.frame_count)
-  tape.play((frame_at, tile) => {
+  var player = Player(), tile: Tile = [[0; lane_count]; frame_size]
+  for frame_at in 0..size {
+    invariant player.is_on(tape) and player.frame_at == frame_at
+
+    player.play(tape, edit tile)
     var words = [u32(0); lane_count]
     for whole_levels in tile {
       var level = zeros, error_if_on = zeros, error_if_off = zeros
@@ -369,5 +370,5 @@ pub simd fn replay(tape: Tape, feedback: Feedback, starts: Sums, edit train: [u3
     for track in 0..(train.size - frame_at).ceil_div(size) {
       train[track * size + frame_at] = words[track]
     }
-  })
+  }
 }

@@ -15,6 +15,15 @@ pub inline fn alternate_runs<T: Plain>(
   size: Size,
   first: Size,
 ) -> [T; lane_count] {
+  proved require size is 1 | 2 | 4 | 8 and first <= 1
+  claim every k in 0..lane_count {
+    spec at = (k / size * 2 + first) * size + k % size
+    identical(
+      result[k],
+      if at < lane_count { left[at % lane_count] } else { right[at % lane_count] },
+    )
+  }
+
   var kept = [left[0]; lane_count]
   for k in 0..lane_count {
     at = (k / size * 2 + first) * size + k % size
@@ -24,16 +33,55 @@ pub inline fn alternate_runs<T: Plain>(
   kept
 }
 
+pub type Square = [[i32; lane_count]; lane_count]
+
 // Swaps rows and columns.
-pub inline fn transpose<T: Plain>(edit square: [[T; lane_count]; lane_count]) {
-  for round in 0..4 {
-    step = 1 << round
-    for pair in 0..lane_count / 2 {
-      at = pair / step * 2 * step + pair % step
-      evens = alternate_runs(square[at], square[at + step], 1, 0)
-      odds = alternate_runs(square[at], square[at + step], 1, 1)
-      square[at] = evens
-      square[at + step] = odds
+pub inline fn transpose(edit square: Square) {
+  claim every row in 0..lane_count {
+    every column in 0..lane_count { square[row][column] == (old square)[column][row] }
+  }
+
+  unzip(edit square, 1)
+  unzip(edit square, 2)
+  unzip(edit square, 4)
+  unzip(edit square, 8)
+}
+
+// Of each two rows that are `step` apart, the first gets the even columns and the second the odd.
+inline fn unzip(edit square: Square, step: Size) {
+  proved require step is 1 | 2 | 4 | 8
+  claim every row in 0..lane_count {
+    every column in 0..lane_count {
+      square[row][column] == unzipped(old square, step, row, column)
     }
   }
+
+  for pair in 0..lane_count / 2 {
+    invariant every row in 0..lane_count {
+      every column in 0..lane_count {
+        is_done = row / (2 * step) * step + row % step < pair
+        square[row][column]
+          == if is_done {
+            unzipped(old square, step, row, column)
+          } else {
+            (old square)[row][column]
+          }
+      }
+    } by {
+      cases step
+    }
+
+    at = pair / step * 2 * step + pair % step
+    evens = alternate_runs(square[at], square[at + step], 1, 0)
+    odds = alternate_runs(square[at], square[at + step], 1, 1)
+    square[at] = evens
+    square[at + step] = odds
+  }
+}
+
+spec fn unzipped(square: Square, step: Int, row: Int, column: Int) -> i32 {
+  require step is 1 | 2 | 4 | 8, 0 <= row < lane_count, 0 <= column < lane_count
+
+  side = row / step % 2
+  square[(row + (column / 8 - side) * step).floor_mod(lane_count)][column % 8 * 2 + side]
 }

@@ -3,11 +3,14 @@ import ./signals { tone }
 fn expect_played_back(frames: [Frame]) {
   size = track_size(frames.size)
   var played = List.filled(lane_count * size, [i16(1); frame_size])
-  Tape(frames).play((frame_at, tile) => {
+  tape = Tape(frames)
+  var player = Player(), tile: Tile = [no_numbers; frame_size]
+  for frame_at in 0..size {
+    player.play(tape, edit tile)
     for track in 0..lane_count {
       for at, row in tile { played[track * size + frame_at][at] = i16(row[track]) }
     }
-  })
+  }
 
   expect played[..frames.size] == frames
   expect played[frames.size..].all(frame => frame == [0; frame_size])

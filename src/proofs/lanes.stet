@@ -39,7 +39,7 @@ spec fn Pipeline.step(self, filter: Filter, error: F32) -> Pipeline {
   }
 }
 
-spec fn Pipeline.idle(self, filter: Filter) -> Pipeline { @step(filter, 0.0) }
+spec fn Pipeline.idle(self, filter: Filter) -> Pipeline { @step(filter, @error) }
 
 // The plain filter's memory, once each stage has caught up with the latest error.
 spec fn Pipeline.settled(self, filter: Filter) -> Ear {
