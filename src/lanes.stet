@@ -1,6 +1,6 @@
 // Sixteen modulators side by side, one in each lane of a vector. Each lane does the arithmetic of
 // modulator.stet on the same numbers, and reads nothing from another lane.
-part proofs/lanes
+part proofs/lanes, proofs/replay
 
 import ./hearing { Ear, Filter, section_count }
 import ./model { Integrators, State, state_after }
@@ -8,7 +8,7 @@ import ./modulator { Score, runaway_drive }
 import ./pulses { Frame, frame_size, full_swing }
 import ./rows { Row, lane_count, zeros }
 import ./shaping { Feedback, max_order }
-import ./tape { Player, Tape, Tile, track_size }
+import ./tape { Numbers, Player, Tape, Tile, frames_per_track, level_at, track_size }
 
 // A row for each integrator. This is all that a modulator's later pulses depend on.
 pub type Sums = [Row; max_order]
@@ -341,34 +341,67 @@ pub fn Group.score(self, lane: Size, filter: Filter) -> Score {
   @totals[lane] + F64(ears.energy[lane]) + F64(@penalties[lane])
 }
 
+// A frame's pulses in each lane.
+type Words = [u32; lane_count]
+
 // Runs one modulator on all of a tape's tracks at once, and writes its pulses to `train`. Each lane
 // of `starts` has the sums that it had when it came to that track.
 pub simd fn replay(tape: Tape, feedback: Feedback, starts: Sums, edit train: [u32]) {
+  require train.size == tape.frame_count
+  claim is_replay(feedback, starts, tape.frames, train)
+
   feedbacks = Feedbacks([feedback; lane_count])
   var sums = copy starts
   size = track_size(tape.frame_count)
   var player = Player(), tile: Tile = [[0; lane_count]; frame_size]
+  spec tracks = Tracks { feedback, starts, frames: tape.frames }
   for frame_at in 0..size {
     invariant player.is_on(tape) and player.frame_at == frame_at
+    invariant tracks.have_sums(sums, frame_at) and tracks.have_words(train, frame_at)
 
     player.play(tape, edit tile)
     var words = [u32(0); lane_count]
-    for whole_levels in tile {
-      var level = zeros, error_if_on = zeros, error_if_off = zeros
-      for k in 0..lane_count {
-        level[k] = F32(whole_levels[k])
-        error_if_on[k] = level[k] - full_swing
-        error_if_off[k] = level[k] + full_swing
-      }
+    for count, levels in tile {
+      invariant tracks.are_partway(sums, words, frame_at, count)
 
-      drive = feedbacks.step(edit sums, level, error_if_on, error_if_off)
-      for k in 0..lane_count {
-        words[k] = (words[k] <<% 1) | (if drive[k] > 0.0 { 1 } else { 0 })
-      }
+      spec before = (sums, words)
+      feedbacks.replay_pulse(edit sums, edit words, levels)
+      proof tracks_keep_pace(
+        tracks, feedbacks, before.0, before.1, levels, sums, words, frame_at, count,
+      )
     }
 
-    for track in 0..(train.size - frame_at).ceil_div(size) {
-      train[track * size + frame_at] = words[track]
-    }
+    proof tracks_end_frame(tracks, sums, words, frame_at)
+    spec earlier = train
+    store_words(words, size, frame_at, edit train)
+    proof words_are_stored(tracks, earlier, words, size, frame_at, train)
+  }
+}
+
+inline fn Feedbacks.replay_pulse(self, edit sums: Sums, edit words: Words, levels: Numbers) {
+  claim @replays_pulse(old sums, old words, levels, sums, words)
+
+  var level = zeros, error_if_on = zeros, error_if_off = zeros
+  for k in 0..lane_count {
+    level[k] = F32(levels[k])
+    error_if_on[k] = level[k] - full_swing
+    error_if_off[k] = level[k] + full_swing
+  }
+
+  drive = @step(edit sums, level, error_if_on, error_if_off)
+  for k in 0..lane_count {
+    words[k] = (words[k] <<% 1) | (if drive[k] > 0.0 { 1 } else { 0 })
+  }
+}
+
+// Stores frame `frame_at` of each track that's long enough to have one.
+inline fn store_words(words: Words, size: Size, frame_at: Size, edit train: [u32]) {
+  proved require frame_at < size
+  claim has_stored(old train, words, size, frame_at, train, lane_count)
+
+  for track in 0..(train.size - frame_at).ceil_div(size) {
+    invariant track <= lane_count and has_stored(old train, words, size, frame_at, train, track)
+
+    train[track * size + frame_at] = words[track]
   }
 }
