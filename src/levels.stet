@@ -14,6 +14,11 @@ type Piece = [Row; piece_rows]
 
 // A sound at the pulse rate. It's scaled first, which keeps huge samples from overflowing.
 type Resampled { signal: Signal, sample_peak: F32, resampler: Resampler, size: Size }
+  claim @sample_peak > 0.0
+
+spec fn Resampled.scaled(self) -> [F32] {
+  @signal.all_samples().map(sample => sample / @sample_peak)
+}
 
 // Resampling can raise the peak, so that's found and divided out again.
 pub type Levels { resampled: Resampled, peak: F32, loudest: F32 }
@@ -110,7 +115,8 @@ simd fn Resampled.fill(self, first: Size, edit window: List<F32>, edit out: Piec
   sample_peak = @sample_peak
   for edit sample in window { sample /= sample_peak }
 
-  @resampler.fill(window, first, edit out)
+  prove identical(0.0 / sample_peak, 0.0)
+  @resampler.fill(window, first, edit out, proof_only(@scaled()))
   for at in min(@size - first, piece_size)..piece_size {
     out[at / lane_count][at % lane_count] = 0.0
   }

@@ -1,8 +1,11 @@
 // Changes the rate of a sound, a piece at a time. Each new sample is a weighted sum of the old ones
 // around it, and the weights depend on its phase, which is where it falls between two old samples.
-import ./rows { Row, add, alternate_runs, lane_count, zeros }
-import ./sinc { Sinc }
+part proofs/resampling
+
+import ./rows { Row, add, alternate_runs, lane_count, run_item, zeros }
+import ./sinc { Sinc, is_row_of }
 import ./sound { SampleRate }
+import ./sound_model as model { Rates, sample_at }
 
 pub type Resampler {
   from: SampleRate,
@@ -12,15 +15,26 @@ pub type Resampler {
   first_row: Positions,
   step: Positions,
 }
+  claim @sinc.rates == Rates { from: @from, to: @to }
+  claim @first_row.are_at(0, @from, @to, @sinc.phases)
+  claim @step.are_at(lane_count * @from, 0, @to, @sinc.phases)
+
+pub spec fn Resampler.rates(self) -> Rates { Rates { from: @from, to: @to } }
 
 // For each lane's new sample: the old one that it follows, its phase, and how far it is past the
 // start of that phase, out of `to`.
 type Positions { sample: [u32; lane_count], phase: [u32; lane_count], rest: [u32; lane_count] }
 
+type Rows = [Row; lane_count]
+
 pub fn Resampler.new(from: SampleRate, to: SampleRate) -> Resampler {
+  claim result.rates() == Rates { from, to }
+
   sinc = Sinc(from, to)
   var first_row = Positions.all_at(0, to, sinc.phases)
   for k in 0..lane_count {
+    invariant every lane in 0..k { first_row.is_at(lane, lane * from, to, sinc.phases) }
+
     position = Positions.all_at(k * from, to, sinc.phases)
     first_row.sample[k] = position.sample[0]
     first_row.phase[k] = position.phase[0]
@@ -33,6 +47,10 @@ pub fn Resampler.new(from: SampleRate, to: SampleRate) -> Resampler {
 
 // Puts every lane at `distance / to` old samples from the start.
 inline fn Positions.all_at(distance: Size, to: SampleRate, phases: Size) -> Positions {
+  proved require phases > 0
+  claim result.are_at(distance, 0, to, phases)
+
+  proof splits_distance(distance, to, phases)
   in_phases = distance % to * phases
   Positions {
     sample: [u32(distance / to); lane_count],
@@ -43,7 +61,16 @@ inline fn Positions.all_at(distance: Size, to: SampleRate, phases: Size) -> Posi
 
 // Adds with carries, which needs no division.
 inline fn Positions.advance(edit self, step: Positions, to: u32, phases: u32) {
+  claim every k in 0..lane_count {
+    @lane(k) == (old self).lane(k).plus(step.lane(k), to, phases)
+  }
+
   for k in 0..lane_count {
+    invariant every lane in 0..lane_count {
+      spec before = (old self).lane(lane)
+      @lane(lane) == if lane < k { before.plus(step.lane(lane), to, phases) } else { before }
+    }
+
     rest = @rest[k] + step.rest[k]
     phase = @phase[k] + step.phase[k] + (if rest >= to { 1 } else { 0 })
     @sample[k] = @sample[k] + step.sample[k] + (if phase >= phases { 1 } else { 0 })
@@ -55,6 +82,10 @@ inline fn Positions.advance(edit self, step: Positions, to: u32, phases: u32) {
 // Returns the start and the size of the window of old samples that's needed for `row_count` rows of
 // new ones, from sample `first` on. Near an end of the sound, some of the window is outside it.
 pub fn Resampler.window(self, first: Size, row_count: Size) -> (Int, Size) {
+  spec rates = @rates()
+  claim result.0 == rates.position(first) - (rates.reach() - 1)
+  claim result.0 + result.1 >= rates.position(first + row_count * lane_count)
+
   start = first * @from / @to
   last = (first + row_count * lane_count) * @from / @to
   (start - (@sinc.taps / 2 - 1), last - start + @sinc.taps.round_up(lane_count))
@@ -64,68 +95,152 @@ pub fn Resampler.window(self, first: Size, row_count: Size) -> (Int, Size) {
 // is far more than rounding can add.
 pub fn Resampler.max_gain(self) -> F32 { 1.01 * @sinc.largest_sum() }
 
+// The window is the part of this sound that's needed for the new samples from `first` on.
+pub spec fn is_window(rates: Rates, sound: [F32], first: Int, window: [F32]) -> Bool {
+  start = rates.position(first) - (rates.reach() - 1)
+  every at in 0..window.size { identical(window[at], sample_at(sound, start + at)) }
+}
+
+pub spec fn is_new_row(rates: Rates, sound: [F32], first: Int, row: Row) -> Bool {
+  first >= 0 and every k in 0..lane_count {
+    identical(row[k], model.total(rates.terms(sound, first + k)))
+  }
+}
+
 // Fills `out` with the new samples from `first` on, given their window.
-pub simd fn Resampler.fill(self, window: [F32], first: Size, edit out: [Row]) {
+pub simd fn Resampler.fill(
+  self,
+  window: [F32],
+  first: Size,
+  edit out: [Row],
+  sound: ProofOnly<List<F32>>,
+) {
   require window.size >= @window(first, out.size).1
+  proved require is_window(@rates(), sound, first, window)
+  claim every at in 0..out.size {
+    is_new_row(@rates(), sound, first + at * lane_count, out[at])
+  }
 
   // Every rise in rate has 32 taps, so that gets a copy of the code with no inner loop.
   if @sinc.taps == 32 {
-    @fill_by_taps(32, window, first, edit out)
+    @fill_by_taps(32, window, first, edit out, sound)
   } else {
-    @fill_by_taps(@sinc.taps, window, first, edit out)
+    @fill_by_taps(@sinc.taps, window, first, edit out, sound)
   }
 }
 
-inline fn Resampler.fill_by_taps(self, taps: Size, window: [F32], first: Size, edit out: [Row]) {
+inline fn Resampler.fill_by_taps(
+  self,
+  taps: Size,
+  window: [F32],
+  first: Size,
+  edit out: [Row],
+  sound: ProofOnly<List<F32>>,
+) {
+  proved require taps == @sinc.taps and is_window(@rates(), sound, first, window)
+  claim every at in 0..out.size {
+    is_new_row(@rates(), sound, first + at * lane_count, out[at])
+  }
+
   (to, phases) = (u32(@to), u32(@sinc.phases))
   weights = @sinc.weights[..]
-  (whole_rows, row_count) = (taps / lane_count, taps.ceil_div(lane_count))
   var next = @first_row
-  next.advance(Positions.all_at(first * @from % @to, @to, @sinc.phases), to, phases)
+  offset = Positions.all_at(first * @from % @to, @to, @sinc.phases)
+  next.advance(offset, to, phases)
+  proof all_advance(@first_row, offset, next, 0, first * @from % @to, @from, @to, phases)
 
   // Single lanes are read faster from memory than from a vector, so positions wait there a turn.
   var waiting = [next; 2]
-  for turn, edit new_samples in out {
-    next.advance(@step, to, phases)
-    waiting[(turn + 1) % 2] = next
-    positions = waiting[turn % 2]
+  for turn in 0..out.size {
+    spec distance = first * @from % @to + turn * lane_count * @from
 
-    var sums = [zeros; lane_count], leftovers = [zeros; lane_count]
-    for lane in 0..lane_count {
-      (row_at, start) = (Int(positions.phase[lane]) * row_count, Int(positions.sample[lane]))
-      rows = weights[row_at..row_at + row_count]
-      samples = window[start..start + row_count * lane_count]
-      sums[lane] = running_sums(rows[..whole_rows], samples)
-      if row_count > whole_rows { leftovers[lane] = products(rows, samples, whole_rows) }
+    invariant next.are_at(distance, @from, @to, phases) and waiting[turn % 2] == next
+    invariant every at in 0..turn {
+      is_new_row(@rates(), sound, first + at * lane_count, out[at])
     }
 
-    fold(edit sums, edit leftovers, 8, taps % lane_count)
-    fold(edit sums, edit leftovers, 4, taps % lane_count)
-    fold(edit sums, edit leftovers, 2, taps % lane_count)
-    fold(edit sums, edit leftovers, 1, taps % lane_count)
-    new_samples = sums[0]
+    spec current = next
+    next.advance(@step, to, phases)
+    proof all_advance(current, @step, next, distance, lane_count * @from, @from, @to, phases)
+    waiting[(turn + 1) % 2] = next
+    out[turn] = weighted_sums(waiting[turn % 2], weights, taps, window)
+    proof is_resampled(self, sound, first, window, turn, current, out[turn])
   }
 }
 
-inline fn products(weights: [Row], samples: [F32], at: Size) -> Row {
+// For each lane, multiplies its phase's weights by the samples from its position on, and adds them.
+inline fn weighted_sums(positions: Positions, weights: [Row], taps: Size, window: [F32]) -> Row {
+  spec batch = Batch { positions, weights, taps, window }
+  proved require taps >= 32 and taps % 2 == 0
+  claim batch.has_totals(result)
+
+  (whole_rows, row_count) = (taps / lane_count, taps.ceil_div(lane_count))
+  var sums = [zeros; lane_count], leftovers = [zeros; lane_count]
+  for lane in 0..lane_count {
+    invariant every done in 0..lane { batch.is_summed(done, sums[done], leftovers[done]) }
+
+    (row_at, start) = (Int(positions.phase[lane]) * row_count, Int(positions.sample[lane]))
+    rows = weights[row_at..row_at + row_count]
+    samples = window[start..start + row_count * lane_count]
+    proof has_products(batch, lane, rows, samples)
+    sums[lane] = running_sums(rows, samples, whole_rows, proof_only(batch.terms(lane)))
+    if row_count > whole_rows {
+      leftovers[lane] = products(rows, samples, whole_rows, proof_only(batch.terms(lane)))
+    }
+  }
+
+  proof is_ready_to_fold(batch, sums, leftovers)
+  fold(edit sums, edit leftovers, 8, taps % lane_count, proof_only(batch))
+  fold(edit sums, edit leftovers, 4, taps % lane_count, proof_only(batch))
+  fold(edit sums, edit leftovers, 2, taps % lane_count, proof_only(batch))
+  fold(edit sums, edit leftovers, 1, taps % lane_count, proof_only(batch))
+  sums[0]
+}
+
+inline fn products(weights: [Row], samples: [F32], at: Size, terms: ProofOnly<List<F32>>) -> Row {
+  proved require are_products(terms, weights, samples)
+  claim every k in 0..lane_count {
+    if at * lane_count + k < terms.size { identical(result[k], terms[at * lane_count + k]) }
+  }
+
   (factors, part) = (weights[at], samples[at * lane_count..at * lane_count + lane_count])
   var row = zeros
   for k in 0..lane_count { row[k] = factors[k] * part[k] }
   row
 }
 
-// This and `fold` add in the same order as `math.dot`, so that they round in the same way. That
+// This and `fold` add in the same order as `plain.total`, so that they round in the same way. That
 // keeps 32 running sums and then folds them in half, again and again. At 16, 8 and 4 sums, each
 // takes another product if there are enough left, and any last few are added in turn.
-inline fn running_sums(weights: [Row], samples: [F32]) -> Row {
-  var low = products(weights, samples, 0), high = products(weights, samples, 1)
-  for pair in 1..weights.size / 2 {
-    add(edit low, products(weights, samples, 2 * pair))
-    add(edit high, products(weights, samples, 2 * pair + 1))
+inline fn running_sums(
+  weights: [Row],
+  samples: [F32],
+  row_count: Size,
+  terms: ProofOnly<List<F32>>,
+) -> Row {
+  proved require are_products(terms, weights, samples) and row_count == terms.size / lane_count >= 2
+  claim every k in 0..lane_count { identical(result[k], model.folded_sum(terms, 16, k)) }
+
+  var low = products(weights, samples, 0, terms), high = products(weights, samples, 1, terms)
+  for pair in 1..row_count / 2 {
+    invariant every k in 0..lane_count { identical(low[k], model.running_sum(terms, k, pair)) }
+    invariant every k in 0..lane_count {
+      identical(high[k], model.running_sum(terms, k + 16, pair))
+    }
+
+    add(edit low, products(weights, samples, 2 * pair, terms))
+    add(edit high, products(weights, samples, 2 * pair + 1, terms))
   }
 
   add(edit low, high)
-  if weights.size % 2 == 1 { add(edit low, products(weights, samples, weights.size - 1)) }
+  prove every k in 0..lane_count {
+    identical(low[k], model.folded_sum(terms, 32, k) + model.folded_sum(terms, 32, k + 16))
+  }
+
+  if row_count % 2 == 1 {
+    add(edit low, products(weights, samples, row_count - 1, terms))
+  }
+
   low
 }
 
@@ -133,12 +248,28 @@ inline fn running_sums(weights: [Row], samples: [F32]) -> Row {
 // first `size` rows. `leftovers` has each one's last `left` products, an even number, in the same
 // layout.
 inline fn fold(
-  edit sums: [Row; lane_count],
-  edit leftovers: [Row; lane_count],
+  edit sums: Rows,
+  edit leftovers: Rows,
   size: Size,
   left: Size,
+  batch: ProofOnly<Batch>,
 ) {
+  proved require size is 1 | 2 | 4 | 8
+    and batch.taps >= 32
+    and batch.taps % 2 == 0
+    and left == batch.taps % lane_count
+  proved require batch.is_folded(2 * size, sums, leftovers)
+  claim if size == 1 { batch.has_totals(sums[0]) } else { batch.is_folded(size, sums, leftovers) }
+
   for at in 0..size {
+    invariant every row in at..lane_count {
+      identical(sums[row], (old sums)[row]) and identical(leftovers[row], (old leftovers)[row])
+    }
+
+    invariant every row in 0..at {
+      is_folded_row(old sums, old leftovers, size, left, row, sums[row], leftovers[row])
+    }
+
     var folded = alternate_runs(sums[2 * at], sums[2 * at + 1], size, 0)
     add(edit folded, alternate_runs(sums[2 * at], sums[2 * at + 1], size, 1))
     if left > 0 {
@@ -155,5 +286,8 @@ inline fn fold(
     }
 
     sums[at] = folded
+    prove is_folded_row(old sums, old leftovers, size, left, at, sums[at], leftovers[at])
   }
+
+  proof folds(batch, old sums, old leftovers, size, sums, leftovers)
 }

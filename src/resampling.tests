@@ -12,7 +12,12 @@ fn expect_plain_samples(from: SampleRate, to: SampleRate, count: Size, first: Si
   resampler = Resampler(from, to)
   var out = List.filled(expected.size.ceil_div(lane_count), zeros)
   (start, size) = resampler.window(first, out.size)
-  resampler.fill(List.filled_by(size, at => samples.get(start + at) else 0.0), first, edit out)
+  resampler.fill(
+    List.filled_by(size, at => samples.get(start + at) else 0.0),
+    first,
+    edit out,
+    proof_only(samples),
+  )
   for at, sample in expected { expect out[at / lane_count][at % lane_count] == sample }
 }
 

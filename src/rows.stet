@@ -4,6 +4,8 @@ pub type Row = [F32; lane_count]
 pub const zeros: Row = [0.0; lane_count]
 
 pub inline fn add(edit sums: Row, terms: Row) {
+  claim every k in 0..lane_count { identical(sums[k], (old sums)[k] + terms[k]) }
+
   for k in 0..lane_count { sums[k] += terms[k] }
 }
 
@@ -16,13 +18,7 @@ pub inline fn alternate_runs<T: Plain>(
   first: Size,
 ) -> [T; lane_count] {
   proved require size is 1 | 2 | 4 | 8 and first <= 1
-  claim every k in 0..lane_count {
-    spec at = (k / size * 2 + first) * size + k % size
-    identical(
-      result[k],
-      if at < lane_count { left[at % lane_count] } else { right[at % lane_count] },
-    )
-  }
+  claim every k in 0..lane_count { identical(result[k], run_item(left, right, size, first, k)) }
 
   var kept = [left[0]; lane_count]
   for k in 0..lane_count {
@@ -31,6 +27,19 @@ pub inline fn alternate_runs<T: Plain>(
   }
 
   kept
+}
+
+pub spec fn run_item<T: Plain>(
+  left: [T; lane_count],
+  right: [T; lane_count],
+  size: Int,
+  first: Int,
+  k: Int,
+) -> T {
+  require size is 1 | 2 | 4 | 8, 0 <= first <= 1, 0 <= k < lane_count
+
+  at = (k / size * 2 + first) * size + k % size
+  if at < lane_count { left[at % lane_count] } else { right[at % lane_count] }
 }
 
 pub type Square = [[i32; lane_count]; lane_count]

@@ -158,9 +158,33 @@ fn read_sample(edit input: cursor.Cursor, encoding: Encoding) -> F64 {
 
 // Writes one channel of 16-bit samples.
 pub fn encode(sound: Sound) -> List<u8> {
+  claim result == header(sound.rate, sound.samples.size) + encoded(sound.samples)
+
   var file = header(sound.rate, sound.samples.size)
-  for sample in sound.samples { file.put_le16(encode_sample(sample)) }
+  spec start = file
+  for done, sample in sound.samples {
+    invariant file == start + encoded(sound.samples)[..2 * done]
+
+    file.put_le16(encode_sample(sample))
+  }
+
   file
+}
+
+// The low byte comes first.
+pub spec fn byte_of(sample: F32, at: Int) -> u8 {
+  opaque
+
+  u8.wrap(if at == 0 { encode_sample(sample) } else { encode_sample(sample) >> 8 })
+}
+
+pub spec fn encoded(samples: [F32]) -> [u8] {
+  opaque
+
+  claim result.size == 2 * samples.size
+  claim every at in 0..result.size { result[at] == byte_of(samples[at / 2], at % 2) }
+
+  range_list(0, 2 * samples.size).map(at => byte_of(samples.get(at / 2) else 0.0, at % 2))
 }
 
 // Clips a sample that's beyond full scale.
