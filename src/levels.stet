@@ -76,10 +76,10 @@ inline fn larger(a: F32, b: F32) -> F32 {
 fn Resampled.peak(self, source_peaks: [F32]) -> F32 {
   first = source_peaks.find(@sample_peak) else return 0.0
   to_beat = @peak_of([first])
-  gain = @resampler.max_gain()
+  quiet = @resampler.quiet_level(to_beat)
   var pieces = List<Size>()
   for piece, source_peak in source_peaks {
-    if source_peak / @sample_peak * gain > to_beat { pieces.push(piece) }
+    if not (quiet is some(level) and source_peak / @sample_peak <= level) { pieces.push(piece) }
   }
 
   larger(

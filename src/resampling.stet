@@ -1,6 +1,6 @@
 // Changes the rate of a sound, a piece at a time. Each new sample is a weighted sum of the old ones
 // around it, and the weights depend on its phase, which is where it falls between two old samples.
-part proofs/resampling
+part proofs/resampling, proofs/gain
 
 import ./rows { Row, add, alternate_runs, lane_count, run_item, zeros }
 import ./sinc { Sinc, is_row_of }
@@ -84,16 +84,75 @@ inline fn Positions.advance(edit self, step: Positions, to: u32, phases: u32) {
 pub fn Resampler.window(self, first: Size, row_count: Size) -> (Int, Size) {
   spec rates = @rates()
   claim result.0 == rates.position(first) - (rates.reach() - 1)
-  claim result.0 + result.1 >= rates.position(first + row_count * lane_count)
+  claim result.0 + result.1 > rates.position(first + row_count * lane_count) + rates.reach()
 
   start = first * @from / @to
   last = (first + row_count * lane_count) * @from / @to
   (start - (@sinc.taps / 2 - 1), last - start + @sinc.taps.round_up(lane_count))
 }
 
-// No new sample is larger than this times the largest old one in its window. The extra hundredth
-// is far more than rounding can add.
-pub fn Resampler.max_gain(self) -> F32 { 1.01 * @sinc.largest_sum() }
+// A guess at how much larger a new sample can be than the largest old one in its window. The extra
+// hundredth is far more than rounding can add.
+fn Resampler.max_gain(self) -> F32 { 1.01 * @sinc.largest_sum() }
+
+// Returns a level such that old samples up to it can't make a new one that's over `limit`. The
+// guess is tried on every phase, so a wrong one gives none.
+pub fn Resampler.quiet_level(self, limit: F32) -> F32? {
+  claim if result is some(level) { level >= 0.0 and keeps_under(@rates(), level, limit) }
+
+  level = limit / @max_gain()
+  if level >= 0.0 and @stays_under(level, limit) { level } else { none }
+}
+
+fn Resampler.stays_under(self, level: F32, limit: F32) -> Bool {
+  claim if result { keeps_under(@rates(), level, limit) }
+
+  // Only the first of these is needed, but the prover doesn't know that rounding is symmetric.
+  weights = @sinc.weights.map(row => magnitudes(row))
+  @worst_cases_fit(weights, level, limit) and @worst_cases_fit(weights, -level, limit)
+}
+
+// Works out each phase's worst case, where every product has the sign of `level`.
+simd fn Resampler.worst_cases_fit(self, weights: [Row], level: F32, limit: F32) -> Bool {
+  proved require weights.size == @sinc.weights.size
+  proved require every at in 0..weights.size { are_magnitudes(weights[at], @sinc.weights[at]) }
+  claim if result { first_fit(@rates(), level, limit, @sinc.phases) }
+
+  window = List.filled(@sinc.taps.round_up(lane_count), level)
+  var positions = Positions {
+    sample: [0; lane_count],
+    phase: [0; lane_count],
+    rest: [0; lane_count],
+  }
+
+  for turn in 0..@sinc.phases.ceil_div(lane_count) {
+    invariant every k in 0..lane_count { positions.sample[k] == 0 }
+    invariant first_fit(@rates(), level, limit, turn * lane_count)
+
+    for k in 0..lane_count {
+      positions.phase[k] = u32(min(turn * lane_count + k, @sinc.phases - 1))
+    }
+
+    worst = weighted_sums(positions, weights, @sinc.taps, window)
+    if not worst.all(sum => sum.abs() <= limit) { return false }
+    spec batch = Batch { positions, weights, taps: @sinc.taps, window }
+    prove every phase in turn * lane_count..min((turn + 1) * lane_count, @sinc.phases) {
+      worst_case(@rates(), phase, level).abs() <= limit
+    } by {
+      is_worst_case(self, batch, phase - turn * lane_count, level)
+    }
+  }
+
+  true
+}
+
+inline fn magnitudes(row: Row) -> Row {
+  claim are_magnitudes(result, row)
+
+  var sizes = zeros
+  for k in 0..lane_count { sizes[k] = row[k].abs() }
+  sizes
+}
 
 // The window is the part of this sound that's needed for the new samples from `first` on.
 pub spec fn is_window(rates: Rates, sound: [F32], first: Int, window: [F32]) -> Bool {

@@ -39,7 +39,13 @@ test "any rates give the plain samples" (from: SampleRate, to: SampleRate, first
 fn expect_tight_gain(from: SampleRate, to: SampleRate) {
   sums = plain.weights(from, to).map(weights => weights.sum(weight => F64(weight.abs())))
   worst = sums.max() else panic("a filter has a phase")
-  expect 1.001 * worst <= F64(Resampler(from, to).max_gain()) <= 1.02 * worst
+  resampler = Resampler(from, to)
+  expect 1.001 * worst <= F64(resampler.max_gain()) <= 1.02 * worst
+
+  // The guess passes its check, or no piece would be skipped. One that's a little too high doesn't.
+  expect resampler.quiet_level(0.9) == 0.9 / resampler.max_gain()
+  expect resampler.quiet_level(0.0) == 0.0
+  expect not resampler.stays_under(F32(1.001 / worst), 1.0)
 }
 
 test "the bound on the gain is just above the worst phase's" {
