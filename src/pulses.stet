@@ -13,13 +13,22 @@ pub type Frame = [i16; frame_size]
 
 // Anything that can give a sound's levels, a part at a time.
 pub trait Source {
+  // All of its levels.
+  spec levels(self) -> [Frame]
+
   frame_count(self) -> Size
+    claim result == @levels().size
 
   // Fills `frames` with the levels from frame `first` on.
   fill(self, first: Size, edit frames: [Frame])
+    claim every at in 0..frames.size {
+      if first + at < @levels().size { frames[at] == @levels()[first + at] }
+    }
 }
 
 pub fn all_frames<S: Source>(source: S) -> List<Frame> {
+  claim result == source.levels()
+
   var frames = List.filled(source.frame_count(), [i16(0); frame_size])
   source.fill(0, edit frames)
   frames

@@ -26,6 +26,7 @@ pub fn beep(hz: F64, rate: SampleRate, peak: F32 = 1.0) -> Sound {
 pub data Stored { frames: [Frame] }
 
 pub Stored is Source {
+  spec fn levels(self) -> [Frame] { @frames }
   fn frame_count(self) -> Size { @frames.size }
   fn fill(self, first: Size, edit frames: [Frame]) {
     frames.copy_from(@frames[first..][..frames.size])
