@@ -60,17 +60,24 @@ test "each lane matches a plain loop, however the sound is cut into blocks and t
 test "jobs that overlap and finish in any order give the plain pulses and scores" (length: u8) {
   source = Stored { frames: tone(700.0, 0.5, length % 40) }
   feedbacks = real_feedbacks(test_rate)
-  filter = Filter(test_rate)
-  bounds = block_bounds(source.frame_count(), 3)
-  var agenda = Agenda(feedbacks, bounds.size - 1, 3), started = List<Job>()
+  plan = Plan(source, feedbacks, test_rate, 3)
+  var agenda = Agenda(plan), started = List<Job>()
   loop {
-    while agenda.next() is some(job) { started.push(job) }
+    while agenda.next(plan) is some(job) { started.push(job) }
     if started.is_empty() { break }
-    agenda.finish(run_job(started.remove(Sim.below(started.size)), source, bounds, filter))
+    agenda.finish(run_job(started.remove(Sim.below(started.size)), source, plan), plan)
   }
 
   expect agenda.tapes.all(tape => tape is not none)
   expect agenda.spare_buffers.size == max_blocks_in_memory
-  expect Run(agenda, feedbacks, bounds, filter).outcomes()
-    == feedbacks.map(feedback => run_alone(source.frames, feedback, filter))
+  expect Run(agenda, plan).outcomes()
+    == feedbacks.map(feedback => run_alone(source.frames, feedback, Filter(test_rate)))
+}
+
+test "no order of starting and finishing jobs leaves one undone" (choices: List<Size?>) {
+  source = Stored { frames: tone(700.0, 0.5, 12) }
+  feedbacks = real_feedbacks(test_rate)[25..]
+  plan = Plan(source, feedbacks, test_rate, 2)
+  expect Run(run_in_any_order(source, plan, choices), plan).outcomes()
+    == feedbacks.map(feedback => run_alone(source.frames, feedback, Filter(test_rate)))
 }
