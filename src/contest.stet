@@ -1,7 +1,9 @@
 // Runs every setting on a sound, and picks the one with the least audible error.
 import ./bank
+import ./hearing { Filter }
+import ./model { State }
 import ./modulator { Score }
-import ./pulses { PulseRate, Source, Train }
+import ./pulses { Frame, PulseRate, Source, Train }
 import ./shaping { Setting, Shaper }
 
 pub data Entry { setting: Setting, score: Score }
@@ -26,9 +28,28 @@ pub fn Results.winner(self) -> read Entry {
   @entries[@winner_at]
 }
 
+// The state that this setting's modulator ends in, when it runs alone.
+pub spec fn alone(setting: Setting, sound: [Frame], rate: PulseRate) -> State {
+  model.final_state(setting.feedback(rate), Filter(rate), sound)
+}
+
+// Each entry has its own setting's score, and the pulses are the winner's.
+pub spec fn Results.are_exact(self, sound: [Frame], rate: PulseRate) -> Bool {
+  (every entry in @entries {
+    entry.score == model.score_of(alone(entry.setting, sound, rate))
+  }) and model.is_train_of(@entries[@winner_at].setting.feedback(rate), sound, @winning_pulses)
+}
+
 // Thresholding takes part whatever the shapers are.
 pub fn hold<S: Source>(source: S, shapers: [Shaper], rate: PulseRate) -> Results {
   claim result.entries.size == shapers.size + 1
+  claim every at, shaper in shapers { identical(result.entries[at + 1].setting, :shaped(shaper)) }
+  claim if bank.cores_are_faithful() { result.are_exact(source.levels(), rate) }
+
+  // A modulator that has run away never wins.
+  claim if bank.cores_are_faithful() {
+    not alone(result.entries[result.winner_at].setting, source.levels(), rate).has_run_away
+  }
 
   var settings: List<Setting> = [:thresholding]
   settings.append(shapers.map(shaper => Setting.shaped(shaper)))
@@ -38,6 +59,7 @@ pub fn hold<S: Source>(source: S, shapers: [Shaper], rate: PulseRate) -> Results
   var entries = List<Entry>()
   for at, score in run.scores { entries.push(Entry { setting: settings[at], score }) }
   winner_at = find_lowest(entries)
+  proof model.thresholding_never_runs_away(Filter(rate), source.levels())
   Results { entries, winner_at, winning_pulses: run.pulses(winner_at) }
 }
 

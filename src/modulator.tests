@@ -15,6 +15,19 @@ test "thresholding is on just where the level is above zero" (frames: List<Frame
   }
 }
 
+test "thresholding's score is finite on the faint square waves that it plays worst" {
+  rate = each(100_000, 1_000_000)
+  hz = each(0, 1000, 5800, 6300, 10_000)
+  frames = List.filled_by(200, at => {
+    var frame = [i16(0); 32]
+    for k in 0..32 { frame[k] = i16((32 * at + k) * 2 * hz / rate % 2) }
+    frame
+  })
+
+  // An F32 holds up to 3e38, so the energy of a frame is far from overflowing.
+  expect run_alone(frames, Feedback {}, Filter(rate)).score < 1e30
+}
+
 test "a steady level of half the swing turns on three pulses in four" {
   setting = Setting.shaped(Shaper { order: each(1..=4), strength: 0.6 })
   outcome = run(List.filled(100, [i16(16_384); 32]), setting)
