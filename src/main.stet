@@ -2,6 +2,7 @@
 import cli
 import io
 import system
+import ./bank
 import ./calls { Call }
 import ./contest
 import ./levels { Levels }
@@ -10,6 +11,7 @@ import ./pulses { PulseRate }
 import ./report
 import ./shaping
 import ./sound { Signal, Volume }
+import ./sound_model { levels_of }
 import ./wav
 
 // Turns an animal call into on-off pulses for a toy buzzer.
@@ -31,6 +33,23 @@ Options is cli.Cli { source as "COMMAND", out as "-o --out FOLDER" }
 // The ways that a run can fail. Each one holds the message for the user.
 type Failure = bad_input(Text) | write_failed(Text)
 
+// Only `save` writes files, and it's given the winner's pulses at the rate that was asked for.
+claim never uses files except [files.read, save]
+
+claim before save(_, train, rate) {
+  any hold_contest(_, options) returned results {
+    train == results.winning_pulses and rate == options.rate
+  }
+}
+
+// Nothing is saved to a folder until the recording is known not to be one of its two files.
+claim before save(folder, _, _) {
+  every io.read(recording, _) returned _ {
+    io.is_same_file(recording, pulses_path(folder)) returned false
+      and io.is_same_file(recording, preview_path(folder)) returned false
+  }
+}
+
 fn pulses_path(folder: Path) -> Path { "{folder}/pulses.bin" }
 fn preview_path(folder: Path) -> Path { "{folder}/preview.wav" }
 
@@ -51,6 +70,20 @@ fn read_recording(path: Path, folder: Path) -> wav.Recording {
 // A preview always belongs to the pulses beside it. So runs take turns, and remove an old preview
 // first, in case they're cut short.
 fn save(folder: Path, train: [u32], rate: PulseRate) {
+  claim never uses files except [io.make_folders, io.lock, io.remove, io.save]
+  claim before io.remove(path, _) { path == preview_path(folder) and io.lock returned _ }
+  claim before io.save(path, contents, _) {
+    io.remove(preview_path(folder)) returned _
+      and ((path == pulses_path(folder) and contents == pulses.encode(train, rate))
+        or (path == preview_path(folder)
+          and contents == preview.encode(train, rate)
+          and io.save(pulses_path(folder)) returned _))
+  }
+
+  claim if succeeds {
+    io.save(pulses_path(folder)) returned _ and io.save(preview_path(folder)) returned _
+  }
+
   preview_file = preview.encode(train, rate)
   io.make_folders(folder)
   _lock = io.lock("{folder}/")
@@ -60,6 +93,9 @@ fn save(folder: Path, train: [u32], rate: PulseRate) {
 }
 
 fn hold_contest(signal: Signal, options: Options) -> contest.Results {
+  spec sound = levels_of(signal.all_samples(), signal.rate, options.rate, options.volume)
+  claim if succeeds and bank.cores_are_faithful() { result.are_exact(sound, options.rate) }
+
   if signal.size() == 0 { fail Failure.bad_input("the recording is empty") }
   if signal.size_at(options.rate) > pulses.max_pulses {
     fail Failure.bad_input("the recording is too long for a pulse file")

@@ -43,6 +43,9 @@ pub const max_pulses = (1 << 32) - frame_size
 // Returns the contents of a pulse file, which README.md describes.
 pub fn encode(train: [u32], rate: PulseRate) -> List<u8> {
   require train.size * frame_size <= max_pulses
+  claim result.size == 12 + 4 * train.size and result.starts_with("BUZZ")
+  claim result.le32(4) == u32(rate) and result.le32(8) == u32(train.size * frame_size)
+  claim every at, word in train { result.be32(12 + 4 * at) == word }
 
   var file = copy "BUZZ".bytes
   file.put_le32(u32(rate))
