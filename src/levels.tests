@@ -76,3 +76,26 @@ test "bursts of noise give the plain levels, from any frame on" (volume: Volume)
   Levels(sound.signal(), to, volume).fill(first, edit frames)
   expect frames == expected[first..]
 }
+
+type Recorded = List<F32> where it.size <= 12
+
+// The proof only covers calls that return, so this looks for a panic.
+test "any recording gives the plain levels" (
+  samples: Recorded,
+  from: SampleRate,
+  to: PulseRate,
+  volume: Volume,
+) {
+  // A recording with any other sample is refused when it's opened.
+  sound = Sound { rate: from, samples: samples.filter(sample => sample.is_finite()) }
+  expect all_frames(Levels(sound.signal(), to, volume)) == plain.frames(sound, to, volume)
+}
+
+test "so do any bytes that are read in place" (bytes: List<u8>, to: PulseRate) {
+  signal = Signal {
+    rate: 44_100,
+    samples: if each(true, false) { :mono16(bytes) } else { :stereo16(bytes) },
+  }
+
+  expect all_frames(Levels(signal, to, 50)) == plain.frames(signal.to_sound(), to, 50)
+}
