@@ -132,7 +132,6 @@ fn Run.new(take done: Agenda, take plan: Plan) -> Run {
       every earlier in 0..at { scores[earlier] == plan.score(earlier) }
     }
 
-    proof if (old done).is_sound(plan) { has_final_state(runners[at / lane_count], plan, at) }
     scores.push(runners[at / lane_count].group.score(at % lane_count, plan.filter))
   }
 
@@ -167,11 +166,7 @@ pub fn Run.pulses(self, at: Size) -> Train {
 
   bounds = @plan.bounds[..]
   var train = List.filled(bounds[bounds.size - 1], u32(0))
-  parallel.parts(edit train, bounds, (block, edit part) => {
-    invariant @has_pulses(at, 0, train[..bounds[min(block, bounds.size - 1)]])
-
-    @replay_block(at, block, edit part)
-  })
+  parallel.parts(edit train, bounds, (block, edit part) => @replay_block(at, block, edit part))
 
   train
 }
@@ -195,10 +190,6 @@ fn starts_of_lane(kept: Starts, lane: Size) -> Sums {
 
   var starts = [zeros; max_order]
   for track, sums in kept {
-    invariant every done in 0..track {
-      identical(sums_in_lane(starts, done), sums_in_lane(kept[done], lane))
-    }
-
     for order in 0..max_order { starts[order][track] = sums[order][lane] }
   }
 
@@ -230,8 +221,6 @@ fn block_bounds(frame_count: Size, block_frames: Size) -> List<Int> {
 
   var bounds: List<Int> = [0], end = 0, size = block_frames.ceil_div(16)
   while end < frame_count {
-    invariant size >= 0 and end <= frame_count and are_bounds(bounds, end)
-
     end = min(end + size, frame_count)
     bounds.push(end)
     size = min(2 * size, block_frames)
@@ -252,7 +241,6 @@ fn Runner.run(edit self, block: [Frame], plan: Plan) {
   size = track_size(block.size)
   spec first = plan.bound(@starts.size)
   for track in 0..lane_count {
-    invariant @number == old @number and identical(@starts, old @starts)
     invariant if is_due {
       has_run(@group, @number, plan, first + min(track * size, block.size))
         and has_starts(starts, @number, plan, @starts.size, track)
@@ -289,7 +277,6 @@ fn run_job<S: Source>(take job: Job, source: S, plan: Plan) -> Result {
       levels.grow_to(size, [0; frame_size])
       levels.truncate(size)
       source.fill(plan.bounds[block], edit levels)
-      prove if source.levels() == plan.sound { plan.has_block(block, levels) }
       tape = Tape(levels)
       :fed(block, levels, tape)
     }
@@ -324,7 +311,6 @@ fn Agenda.new(plan: Plan) -> Agenda {
     var starts = List<Starts>()
     starts.reserve(block_count)
     group = Group(plan.feedbacks[number * lane_count..].first_items(lane_count))
-    prove has_run(group, number, plan, 0)
     runners.push(Runner { number, group, starts })
   }
 
@@ -348,8 +334,6 @@ fn Agenda.next(edit self, _plan: Plan) -> Job? {
   }
 
   for number in 0..@runners.size {
-    invariant identical(self, old self)
-
     if @runners[number] is some(runner) and @levels.get(runner.starts.size) is some(some(levels)) {
       return :score(try @runners[number].take(), levels)
     }

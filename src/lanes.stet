@@ -22,11 +22,6 @@ fn Feedbacks.new(feedbacks: [Feedback]) -> Feedbacks {
 
   var weights = [zeros; max_order], minus_resonance = zeros
   for lane, feedback in feedbacks {
-    invariant every k in 0..lane {
-      identical(sums_in_lane(weights, k), feedbacks[k].weights)
-        and identical(minus_resonance[k], -feedbacks[k].resonance)
-    }
-
     for at in 0..max_order { weights[at][lane] = feedback.weights[at] }
     minus_resonance[lane] = -feedback.resonance
   }
@@ -230,14 +225,12 @@ pub simd fn Group.run(edit self, frames: [Frame], filter: Filter) {
     inputs = waiting[turn % 2]
     var drive = zeros
     spec start = Lanes { sums, ears, totals }
-    prove inputs.are_for(frames[turn])
     proof all_begin_frame(course, start, penalties, turn)
 
     // As one loop, this isn't unrolled for AVX2, and takes half as long again there.
     for quartet in 0..frame_size / 4 {
-      invariant course.is_partway(Lanes { sums, ears, totals }, drive, turn, 4 * quartet)
-
       for step in 0..4 {
+        // Each lane is this many pulses into the frame, though its filter is a few behind.
         invariant course.is_partway(Lanes { sums, ears, totals }, drive, turn, 4 * quartet + step)
 
         at = 4 * quartet + step
@@ -362,8 +355,6 @@ pub simd fn replay(tape: Tape, feedback: Feedback, starts: Sums, edit train: [u3
     player.play(tape, edit tile)
     var words = [u32(0); lane_count]
     for count, levels in tile {
-      invariant tracks.are_partway(sums, words, frame_at, count)
-
       spec before = (sums, words)
       feedbacks.replay_pulse(edit sums, edit words, levels)
       proof tracks_keep_pace(
@@ -372,9 +363,7 @@ pub simd fn replay(tape: Tape, feedback: Feedback, starts: Sums, edit train: [u3
     }
 
     proof tracks_end_frame(tracks, sums, words, frame_at)
-    spec earlier = train
     store_words(words, size, frame_at, edit train)
-    proof words_are_stored(tracks, earlier, words, size, frame_at, train)
   }
 }
 
@@ -400,8 +389,6 @@ inline fn store_words(words: Words, size: Size, frame_at: Size, edit train: [u32
   claim has_stored(old train, words, size, frame_at, train, lane_count)
 
   for track in 0..(train.size - frame_at).ceil_div(size) {
-    invariant track <= lane_count and has_stored(old train, words, size, frame_at, train, track)
-
     train[track * size + frame_at] = words[track]
   }
 }

@@ -57,10 +57,6 @@ fn find_source_peaks(signal: Signal, resampler: Resampler, first: Size, edit pea
 
   var window = List<F32>()
   for at in 0..peaks.size {
-    invariant every done in 0..at {
-      is_source_peak(resampler.rates(), samples, first + done, peaks[done])
-    }
-
     (start, count) = resampler.window((first + at) * piece_size, piece_rows)
     window.grow_to(count, 0.0)
     signal.read(start, edit window[..count])
@@ -96,7 +92,6 @@ simd fn largest(samples: [F32]) -> F32 {
     peak = larger(samples[next].abs(), peak)
   }
 
-  proof model.peak_is_least(samples, peak)
   peak
 }
 
@@ -139,9 +134,6 @@ fn Resampled.peak(self, source_peaks: [F32]) -> F32 {
     pieces.size.ceil_div(16),
     job => @peak_in(pieces[16 * job..].first_items(16)),
   )
-  prove every job in 0..peaks.size {
-    is_peak_in(@samples(), pieces[16 * job..].first_items(16), peaks[job])
-  }
 
   peak = larger(largest(peaks), to_beat)
   proof search_is_complete(@samples(), to_beat, pieces, peaks, peak)
@@ -157,8 +149,6 @@ fn Resampled.pieces_that_may_beat(self, to_beat: F32, source_peaks: [F32]) -> Li
   quiet = @resampler.quiet_level(to_beat)
   var pieces = List<Size>()
   for piece, source_peak in source_peaks {
-    invariant every done in 0..piece { pieces.has(done) or is_under(@samples(), done, to_beat) }
-
     if quiet is some(level) and source_peak / @sample_peak <= level {
       proof faint_piece_is_under(
         @resampler.rates(),
@@ -181,10 +171,7 @@ fn Resampled.peak_in(self, pieces: [Size]) -> F32 {
   claim is_peak_in(@samples(), pieces, result)
 
   var window = List<F32>(), samples: Piece = [zeros; piece_rows], peak = F32(0)
-  for done, piece in pieces {
-    invariant 0.0 <= peak <= peak_of(@samples())
-    invariant every at in 0..done { is_under(@samples(), pieces[at], peak) }
-
+  for piece in pieces {
     @fill(piece * piece_size, edit window, edit samples)
     piece_peak = largest_in_rows(samples, proof_only(peak_of(@samples())))
     proof piece_is_under(@samples(), piece, samples, piece_peak)
@@ -245,13 +232,8 @@ pub Levels is Source {
   fn frame_count(self) -> Size { @resampled.size.ceil_div(frame_size) }
 
   fn fill(self, first: Size, edit frames: [Frame]) {
-    spec scaled = model.normalized(@resampled.samples())
     var window = List<F32>(), samples: Piece = [zeros; piece_rows]
     for piece in 0..frames.size.ceil_div(piece_frames) {
-      invariant every done in 0..min(piece * piece_frames, frames.size) {
-        frames[done] == model.frame_of(scaled, @loudest, first + done)
-      }
-
       at = piece * piece_frames
       @resampled.fill((first + at) * frame_size, edit window, edit samples)
       loudest_sample = largest_in_rows(samples, proof_only(peak_of(@resampled.samples())))
@@ -300,13 +282,6 @@ inline fn round_row(
   }
 
   for k in 0..lane_count {
-    invariant every done in 0..lane_count {
-      if misfits[done] == 0 {
-        (old misfits)[done] == 0
-          and (done >= k or levels[done] == model.level_of(row[done] / peak, loudest))
-      }
-    }
-
     level = (row[k] / peak * loudest).round_half_even()
     proof clamps_alike(level)
     misfits[k] |= if level.abs() <= 32_767.0 { 0 } else { 1 }

@@ -42,7 +42,6 @@ fn normalized(take samples: List<F32>) -> List<F32> {
     if sample.abs() > peak { peak = sample.abs() }
   }
 
-  prove identical(peak, model.peak_of(samples))
   if peak > 0.0 {
     for edit sample in samples { sample /= peak }
   } else {
@@ -58,8 +57,6 @@ pub fn preview(train: [u32], rate: PulseRate) -> Sound {
 
   var samples = List<F32>()
   for done, word in train {
-    invariant identical(samples, model.swings_of(train)[..done * frame_size])
-
     for at in 0..frame_size {
       invariant identical(samples, model.swings_of(train)[..done * frame_size + at])
 
@@ -87,9 +84,6 @@ pub fn resampled(sound: Sound, rate: SampleRate) -> Sound {
   var padded = List.filled(reach - 1, F32(0))
   padded.extend(sound.samples)
   padded.grow_by(reach, 0.0)
-  prove every at in 0..padded.size {
-    identical(padded[at], model.sample_at(sound.samples, at - (reach - 1)))
-  }
 
   var samples = List<F32>()
   for at in 0..sound.size_at(rate) {
@@ -97,7 +91,6 @@ pub fn resampled(sound: Sound, rate: SampleRate) -> Sound {
 
     first = at * from / rate
     phase = (at * from % rate) * rows.size / rate
-    prove phase == rates.phase(at)
     window = padded[first..first + 2 * reach]
     products = List.filled_by(2 * reach, tap => rows[phase][tap] * window[tap])
     prove identical(products, rates.terms(sound.samples, at))

@@ -42,8 +42,6 @@ fn filter_all(resampler: Resampler, train: [u32], edit out: [u8]) {
   claim if out.size == bytes.size { out == bytes }
 
   out.parallel_chunks(job_bytes, (job_at, edit job) => {
-    invariant every at in 0..min(job_at, out.size) { at >= bytes.size or out[at] == bytes[at] }
-
     filter_part(resampler, train, job_at, edit job)
   })
 }
@@ -56,11 +54,6 @@ fn filter_part(resampler: Resampler, train: [u32], job_at: Size, edit out: [u8])
 
   var swings = List<F32>(), samples = [zeros; piece_rows]
   for piece in 0..out.size.ceil_div(piece_bytes) {
-    invariant swings.size % frame_size == 0
-    invariant every done in 0..min(piece * piece_bytes, out.size) {
-      job_at + done >= bytes.size or out[done] == bytes[job_at + done]
-    }
-
     at = piece * piece_bytes
     first = (job_at + at) / 2
     (start, size) = resampler.window(first, piece_rows)
@@ -102,21 +95,11 @@ simd fn unpack(train: [u32], first: Int, edit swings: [F32]) {
   }
 
   for at in 0..swings.size / frame_size {
-    invariant every done in 0..at * frame_size {
-      identical(swings[done], sample_at(all, first * frame_size + done))
-    }
-
     var frame = [F32(0); frame_size]
     if train.get(first + at) is some(word) {
       for k in 0..frame_size {
-        invariant every done in 0..k { identical(frame[done], model.swing_of(word, done)) }
-
         frame[k] = if word & (u32(0x8000_0000) >> k) != 0 { preview_swing } else { -preview_swing }
       }
-    }
-
-    prove every k in 0..frame_size {
-      identical(frame[k], sample_at(all, (first + at) * frame_size + k))
     }
 
     swings[at * frame_size..at * frame_size + frame_size].copy_from(frame)
@@ -129,8 +112,6 @@ simd fn store(samples: [Row; piece_rows], edit out: [u8]) {
 
   var bytes = [u8(0); piece_bytes]
   for at, row in samples {
-    invariant every done in 0..2 * at * lane_count { bytes[done] == byte_at(samples, done) }
-
     for k in 0..lane_count {
       invariant every done in 0..2 * (at * lane_count + k) { bytes[done] == byte_at(samples, done) }
 

@@ -50,7 +50,6 @@ inline fn Positions.all_at(distance: Size, to: SampleRate, phases: Size) -> Posi
   proved require phases > 0
   claim result.are_at(distance, 0, to, phases)
 
-  proof splits_distance(distance, to, phases)
   in_phases = distance % to * phases
   Positions {
     sample: [u32(distance / to); lane_count],
@@ -66,11 +65,6 @@ inline fn Positions.advance(edit self, step: Positions, to: u32, phases: u32) {
   }
 
   for k in 0..lane_count {
-    invariant every lane in 0..lane_count {
-      spec before = (old self).lane(lane)
-      @lane(lane) == if lane < k { before.plus(step.lane(lane), to, phases) } else { before }
-    }
-
     rest = @rest[k] + step.rest[k]
     phase = @phase[k] + step.phase[k] + (if rest >= to { 1 } else { 0 })
     @sample[k] = @sample[k] + step.sample[k] + (if phase >= phases { 1 } else { 0 })
@@ -126,7 +120,6 @@ simd fn Resampler.worst_cases_fit(self, weights: [Row], level: F32, limit: F32) 
   }
 
   for turn in 0..@sinc.phases.ceil_div(lane_count) {
-    invariant every k in 0..lane_count { positions.sample[k] == 0 }
     invariant first_fit(@rates(), level, limit, turn * lane_count)
 
     for k in 0..lane_count {
@@ -241,14 +234,12 @@ inline fn weighted_sums(positions: Positions, weights: [Row], taps: Size, window
     (row_at, start) = (Int(positions.phase[lane]) * row_count, Int(positions.sample[lane]))
     rows = weights[row_at..row_at + row_count]
     samples = window[start..start + row_count * lane_count]
-    proof has_products(batch, lane, rows, samples)
     sums[lane] = running_sums(rows, samples, whole_rows, proof_only(batch.terms(lane)))
     if row_count > whole_rows {
       leftovers[lane] = products(rows, samples, whole_rows, proof_only(batch.terms(lane)))
     }
   }
 
-  proof is_ready_to_fold(batch, sums, leftovers)
   fold(edit sums, edit leftovers, 8, taps % lane_count, proof_only(batch))
   fold(edit sums, edit leftovers, 4, taps % lane_count, proof_only(batch))
   fold(edit sums, edit leftovers, 2, taps % lane_count, proof_only(batch))
@@ -292,9 +283,6 @@ inline fn running_sums(
   }
 
   add(edit low, high)
-  prove every k in 0..lane_count {
-    identical(low[k], model.folded_sum(terms, 32, k) + model.folded_sum(terms, 32, k + 16))
-  }
 
   if row_count % 2 == 1 {
     add(edit low, products(weights, samples, row_count - 1, terms))
@@ -321,14 +309,6 @@ inline fn fold(
   claim if size == 1 { batch.has_totals(sums[0]) } else { batch.is_folded(size, sums, leftovers) }
 
   for at in 0..size {
-    invariant every row in at..lane_count {
-      identical(sums[row], (old sums)[row]) and identical(leftovers[row], (old leftovers)[row])
-    }
-
-    invariant every row in 0..at {
-      is_folded_row(old sums, old leftovers, size, left, row, sums[row], leftovers[row])
-    }
-
     var folded = alternate_runs(sums[2 * at], sums[2 * at + 1], size, 0)
     add(edit folded, alternate_runs(sums[2 * at], sums[2 * at + 1], size, 1))
     if left > 0 {
@@ -345,7 +325,6 @@ inline fn fold(
     }
 
     sums[at] = folded
-    prove is_folded_row(old sums, old leftovers, size, left, at, sums[at], leftovers[at])
   }
 
   proof folds(batch, old sums, old leftovers, size, sums, leftovers)

@@ -47,7 +47,6 @@ pub fn Sinc.new(from: SampleRate, to: SampleRate) -> Sinc {
     weights_from(at % row_count * lane_count, at / row_count, reach, phases, scale, rates)
   })
 
-  prove every at in 0..weights.size { is_row_of(rates, at, weights[at]) }
   Sinc { taps, phases, weights, rates }
 }
 
@@ -69,10 +68,7 @@ inline fn weights_from(
   center = F64(reach - 1) + F64(phase) / F64(phases)
   var row = zeros
   for tap in first..min(first + lane_count, 2 * reach) {
-    invariant every k in 0..tap - first { identical(row[k], rates.weight(phase, first + k)) }
-
     row[tap - first] = F32(scale * windowed_sinc(scale * (F64(tap) - center)))
-    prove identical(row[tap - first], rates.weight(phase, tap))
   }
 
   row

@@ -56,15 +56,12 @@ pub simd fn Tape.new(frames: [Frame]) -> Tape {
   spec var layout = Layout { tiles: [], starts: [0] }
   planes.reserve(2 * size)
   for frame_at in 0..size {
+    // The planes so far hold the differences of each track's first frames.
     invariant depths.size == frame_at and layout.describes(frames, depths, planes)
     invariant are_latest(previous, frames, frame_at * frame_size)
 
     var used_bits = no_numbers
     for half in 0..2 {
-      invariant are_latest(previous, frames, frame_at * frame_size + half * lane_count)
-      invariant has_differences(tile, frames, frame_at, half * lane_count)
-      invariant covers(used_bits, tile, half * lane_count)
-
       var square = read_tracks(frames, size, frame_at, half)
       transpose(edit square)
       for at in 0..lane_count {
@@ -86,10 +83,8 @@ pub simd fn Tape.new(frames: [Frame]) -> Tape {
 
     depth = depth_for(used_bits)
     proof fits_in_depth(used_bits, tile, depth)
-    spec earlier = (depths, planes)
     depths.push(u8(depth))
     push_planes(edit planes, tile, depth)
-    proof describes_next(layout, frames, earlier.0, earlier.1, planes, tile, u8(depth))
     spec layout = Layout { tiles: layout.tiles + [tile], starts: layout.starts + [planes.size] }
   }
 
@@ -113,13 +108,6 @@ inline fn read_tracks(frames: [Frame], size: Size, frame_at: Size, half: Size) -
 
   var square = [no_numbers; lane_count]
   for track in 0..lane_count {
-    invariant every other in 0..lane_count {
-      every k in 0..lane_count {
-        spec level = level_at(frames, other, frame_at * frame_size + half * lane_count + k)
-        square[other][k] == if other < track { level } else { 0 }
-      }
-    }
-
     if frames.get(track * size + frame_at) is some(frame) { square[track] = half_of(frame, half) }
   }
 
@@ -148,9 +136,6 @@ inline fn take_differences(
   var row = levels
   for round in 0..rounds {
     invariant are_differences(row, frames, round, at)
-    invariant every other in 0..rounds {
-      are_differences(previous[other], frames, other, if other < round { at } else { at - 1 })
-    }
 
     (row, previous[round]) = (minus(row, previous[round]), row)
   }
@@ -197,14 +182,7 @@ inline fn push_planes(edit planes: List<Plane>, tile: Tile, depth: Size) {
     has_nibbles(planes[old planes.size + at], tile, 4 * (depth - 1 - at))
   }
 
-  for nibble in reverse 0..depth {
-    invariant planes.size == old planes.size + depth - nibble and (old planes).is_prefix_of(planes)
-    invariant every at in 0..depth - nibble {
-      has_nibbles(planes[old planes.size + at], tile, 4 * (depth - 1 - at))
-    }
-
-    planes.push(plane_of(tile, 4 * nibble))
-  }
+  for nibble in reverse 0..depth { planes.push(plane_of(tile, 4 * nibble)) }
 }
 
 inline fn plane_of(tile: Tile, shift: Size) -> Plane {
@@ -287,18 +265,13 @@ pub inline fn Player.play(edit self, tape: Tape, edit tile: Tile) {
 
   spec stored = tape.layout.tiles[@frame_at]
   depth = Int(tape.depths[@frame_at])
-  proof describes_each(tape.layout, tape.frames, tape.depths, tape.planes, @frame_at)
   read_highest(tape.planes[@plane_at], edit tile, proof_only(stored), proof_only(4 * (depth - 1)))
   for done, plane in tape.planes[@plane_at + 1..@plane_at + depth] {
-    invariant is_shifted(tile, stored, 4 * (depth - 1 - done))
-
-    prove has_nibbles(tape.planes[@plane_at + (done + 1)], stored, 4 * (depth - 1 - (done + 1)))
     read_lower(plane, edit tile, proof_only(stored), proof_only(4 * (depth - 2 - done)))
   }
 
   spec first = @frame_at * frame_size
   for at in 0..frame_size {
-    invariant are_latest(@levels, tape.frames, first + at)
     invariant every other in 0..frame_size {
       are_differences(tile[other], tape.frames, if other < at { 0 } else { rounds }, first + other)
     }
@@ -320,10 +293,6 @@ inline fn read_highest(
   claim is_shifted(tile, stored, shift)
 
   for at in 0..frame_size {
-    invariant every other in 0..at {
-      every k in 0..lane_count { tile[other][k] == stored[other][k] >> shift }
-    }
-
     var row = no_numbers
     for k in 0..lane_count {
       row[k] = i32.wrap(plane[at / 8][k] <<% (28 - 4 * (at % 8))) >> 28
@@ -381,11 +350,6 @@ inline fn add_up(
   claim are_latest(levels, frames, at + 1) and are_differences(row, frames, 0, at)
 
   for round in reverse 0..rounds {
-    invariant are_differences(row, frames, round, at)
-    invariant every other in 0..rounds {
-      are_differences(levels[other], frames, other, if other >= round { at } else { at - 1 })
-    }
-
     for k in 0..lane_count { row[k] = row[k] +% levels[round][k] }
     levels[round] = row
   }

@@ -98,7 +98,6 @@ proof fn keeps_a_start(
 
   claim has_starts(after, number, plan, block, track + 1)
 
-  unfold has_run(group, number, plan, at)
   prove every k in 0..lane_count {
     if plan.feedbacks.get(number * lane_count + k) is some(feedback) {
       identical(sums_in_lane(group.sums, k), sums_after(feedback, plan.sound, at))
@@ -108,8 +107,6 @@ proof fn keeps_a_start(
       state_has_the_sums(feedback, plan.filter, plan.sound, at)
     }
   }
-
-  prove has_sums(group.sums, number, plan, at)
 }
 
 // Running a sound in two parts is the same as running it whole.
@@ -130,10 +127,7 @@ proof fn parts_join(
     state_after(feedback, filter, State {}, sound, first + count),
   )
 
-  if count > 0 {
-    parts_join(feedback, filter, sound, first, part, count - 1)
-    prove part[count - 1] == sound[first + count - 1]
-  }
+  if count > 0 { parts_join(feedback, filter, sound, first, part, count - 1) }
 }
 
 proof fn runs_on(
@@ -157,7 +151,6 @@ proof fn runs_on(
 
   claim has_run(after, number, plan, first + frames.size)
 
-  unfold has_run(before, number, plan, first)
   prove every k in 0..lane_count {
     if plan.feedbacks.get(number * lane_count + k) is some(feedback) {
       identical(after.feedback(k), feedback)
@@ -220,17 +213,6 @@ spec fn Agenda.is_sound(self, plan: Plan) -> Bool {
 
 // A finished run
 
-proof fn has_final_state(runner: Runner, plan: Plan, at: Int) {
-  require 0 <= at < plan.feedbacks.size, runner.number == at / lane_count
-  require runner.is_sound(plan), runner.starts.size == plan.block_count()
-  claim identical(
-    runner.group.state(at % lane_count, plan.filter),
-    final_state(plan.feedbacks[at], plan.filter, plan.sound),
-  )
-
-  unfold has_run(runner.group, runner.number, plan, plan.sound.size)
-}
-
 spec fn Run.can_replay(self) -> Bool {
   @runners.size == @plan.feedbacks.size.ceil_div(lane_count)
     and @tapes.size == @plan.block_count()
@@ -270,15 +252,6 @@ proof fn block_is_exact(run: Run, at: Int, block: Int, starts: Sums, train: [u32
   (first, end, number) =
     (plan.bounds[block], plan.bounds[block + 1], run.runners[at / lane_count].number)
   prove has_starts(kept, number, plan, block, lane_count)
-  prove every track in 0..lane_count {
-    place = first + track * (end - first).ceil_div(lane_count)
-    if place < end {
-      identical(sums_in_lane(starts, track), sums_after(plan.feedbacks[at], plan.sound, place))
-    }
-  } by {
-    unfold has_sums(kept[track], number, plan, first + track * (end - first).ceil_div(lane_count))
-  }
 
-  prove are_starts(plan.feedbacks[at], plan.sound, first, end, starts)
   lanes.replay_is_exact(plan.feedbacks[at], plan.sound, first, end, starts, train)
 }

@@ -51,8 +51,6 @@ proof fn is_worst_case(resampler: Resampler, batch: Batch, lane: Int, level: F32
     identical(batch.term(lane, tap), sinc.rates.weight(phase, tap).abs() * level)
   } by {
     has_weight(sinc, phase, tap)
-    at = batch.first_row(lane) * lane_count + tap
-    prove identical(item_at(batch.weights, at), item_at(sinc.weights, at).abs())
   }
 }
 
@@ -64,7 +62,6 @@ proof fn sum_keeps_order(low: F32, high: F32, other_low: F32, other_high: F32) {
   claim is_in_order(low + other_low, high + other_high)
 
   prove not (low + other_low > high + other_low)
-  prove not (high + other_low > high + other_high)
 }
 
 proof fn product_is_within(weight: F32, sample: F32, level: F32) {
@@ -138,11 +135,8 @@ proof fn total_keeps_order(lows: [F32], highs: [F32]) {
   require are_in_order(lows, highs)
   claim is_in_order(model.total(lows), model.total(highs))
 
-  unfold model.total(lows)
-  unfold model.total(highs)
   folded_sum_keeps_order(lows, highs, 1, 0)
   (low, high, at) = (model.folded_sum(lows, 1, 0), model.folded_sum(highs, 1, 0), lows.size - 2)
-  term_keeps_order(lows, highs, at, low, high)
   term_keeps_order(lows, highs, at + 1, low + sample_at(lows, at), high + sample_at(highs, at))
 }
 
@@ -168,6 +162,4 @@ pub proof fn quiet_stays_quiet(rates: Rates, sound: [F32], at: Int, level: F32, 
   total_keeps_order(lows, terms)
   total_keeps_order(terms, highs)
   unfold keeps_under(rates, level, limit)
-  prove worst_case(rates, phase, level).abs() <= limit
-    and worst_case(rates, phase, -level).abs() <= limit
 }

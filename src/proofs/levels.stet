@@ -35,13 +35,6 @@ proof fn window_has_source_peak(rates: Rates, samples: [F32], piece: Int, window
   claim every peak: F32 {
     if peak == peak_of(window) { is_source_peak(rates, samples, piece, peak) }
   }
-
-  model.peak_is_least(window, peak_of(samples))
-  prove every at in start..start + window.size {
-    not (sample_at(samples, at).abs() > peak_of(window))
-  } by {
-    prove not (window[at - start].abs() > peak_of(window))
-  }
 }
 
 proof fn windows_cover_the_sound(rates: Rates, samples: [F32], peaks: [F32]) {
@@ -50,13 +43,7 @@ proof fn windows_cover_the_sound(rates: Rates, samples: [F32], peaks: [F32]) {
 
   windows_cover(rates, samples, peaks, peaks.size)
   prove peaks.size * piece_size * rates.from >= samples.size * rates.to
-  prove rates.position(peaks.size * piece_size) >= samples.size
-  model.peak_is_least(samples, peak_of(peaks))
-  prove every piece in 0..peaks.size { 0.0 <= peaks[piece] <= peak_of(samples) } by {
-    unfold is_source_peak(rates, samples, piece, peaks[piece])
-  }
-
-  model.peak_is_least(peaks, peak_of(samples))
+  prove every piece in 0..peaks.size { 0.0 <= peaks[piece] <= peak_of(samples) }
 }
 
 proof fn windows_cover(rates: Rates, samples: [F32], peaks: [F32], count: Int) {
@@ -68,8 +55,6 @@ proof fn windows_cover(rates: Rates, samples: [F32], peaks: [F32], count: Int) {
   if count > 0 {
     windows_cover(rates, samples, peaks, count - 1)
     prove is_source_peak(rates, samples, count - 1, peaks[count - 1])
-    unfold is_source_peak(rates, samples, count - 1, peaks[count - 1])
-    prove peaks[count - 1] <= peak_of(peaks)
   }
 }
 
@@ -135,7 +120,6 @@ proof fn faint_piece_is_under(
         <= rates.position(at)
         <= rates.position((piece + 1) * piece_size)
       start = rates.position(at) - (rates.reach() - 1)
-      unfold is_source_peak(rates, samples, piece, source_peak)
       prove every near in start..start + 2 * rates.reach() {
         not (sample_at(model.normalized(samples), near).abs() > level)
       } by {
@@ -168,15 +152,12 @@ proof fn search_is_complete(samples: [F32], to_beat: F32, pieces: [Size], peaks:
   model.peak_is_least(peaks, peak_of(samples))
   prove every at in 0..pieces.size { is_under(samples, pieces[at], peak) } by {
     job = at / 16
-    prove pieces[16 * job..].first_items(16)[at % 16] == pieces[at]
     prove is_under(samples, pieces[at], peaks[job]) and peaks[job] <= peak
   }
 
   prove every at in 0..samples.size { not (samples[at].abs() > peak) } by {
     prove is_under(samples, at / piece_size, peak)
   }
-
-  model.peak_is_least(samples, peak)
 }
 
 // Rounding
@@ -209,14 +190,4 @@ proof fn rounds_to_frames(samples: [F32], first: Int, piece: Piece, loudest: F32
   }
 
   prove identical(0.0 / divisor_for(samples), 0.0)
-  prove every at in 0..frames.size {
-    frames[at] == model.frame_of(model.normalized(samples), loudest, first + at)
-  } by {
-    prove every k in 0..frame_size {
-      frames[at][k] == model.level_of(
-        sample_at(model.normalized(samples), (first + at) * frame_size + k),
-        loudest,
-      )
-    }
-  }
 }

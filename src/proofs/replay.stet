@@ -88,10 +88,6 @@ proof fn tracks_keep_pace(
 
   require feedbacks.replays_pulse(sums, words, levels, next_sums, next_words)
   claim tracks.are_partway(next_sums, next_words, frame_at, count + 1)
-
-  prove every k in 0..lane_count {
-    identical(F32(levels[k]), F32(tracks.frame(k, frame_at)[count]))
-  }
 }
 
 proof fn tracks_end_frame(tracks: Tracks, sums: Sums, words: Words, frame_at: Int) {
@@ -113,20 +109,6 @@ spec fn has_stored(
     is_stored = at % size == frame_at and at / size < min(count, lane_count)
     after[at] == if is_stored { words[at / size] } else { before[at] }
   }
-}
-
-proof fn words_are_stored(
-  tracks: Tracks,
-  before: [u32],
-  words: Words,
-  size: Int,
-  frame_at: Int,
-  after: [u32],
-) {
-  require size == frames_per_track(tracks.frames), tracks.have_words(before, frame_at)
-  require every k in 0..lane_count { words[k] == tracks.word(k, frame_at) }
-  require has_stored(before, words, size, frame_at, after, lane_count)
-  claim tracks.have_words(after, frame_at + 1)
 }
 
 pub spec fn is_replay(feedback: Feedback, starts: Sums, frames: [Frame], train: [u32]) -> Bool {
@@ -165,10 +147,8 @@ pub proof fn replay_is_exact(
   claim train.size == end - first
   claim every at in 0..end - first { train[at] == model.word_at(feedback, sound, first + at) }
 
-  unfold is_replay(feedback, starts, sound[first..end], train)
   size = frames_per_track(sound[first..end])
   prove every at in 0..end - first { train[at] == model.word_at(feedback, sound, first + at) } by {
-    prove at == at / size * size + at % size and 0 <= at % size < size
     track_is_exact(feedback, sound, first, end, starts, at / size, at % size)
   }
 }

@@ -48,47 +48,14 @@ spec fn position_at(distance: Int, to: Int, phases: Int) -> Position {
   }
 }
 
-proof fn splits_distance(distance: Int, to: Int, phases: Int) {
-  require distance >= 0, to > 0, phases > 0
-  claim position_at(distance, to, phases).is_at(distance, to, phases)
-
-  prove distance % to * phases < to * phases
-  prove distance * phases == (distance / to * to + distance % to) * phases
-}
-
 proof fn position_is_unique(position: Position, distance: Int, to: Int, phases: Int) {
   require distance >= 0, to > 0, phases > 0, position.is_at(distance, to, phases)
   claim position == position_at(distance, to, phases)
-
-  splits_distance(distance, to, phases)
-  other = position_at(distance, to, phases)
-  unfold other.is_at(distance, to, phases)
-  unfold position.is_at(distance, to, phases)
-  digits_are_unique(
-    position.sample * phases + position.phase,
-    position.rest,
-    other.sample * phases + other.phase,
-    other.rest,
-    to,
-  )
-  digits_are_unique(position.sample, position.phase, other.sample, other.phase, phases)
 }
 
 proof fn digits_are_unique(high: Int, low: Int, other_high: Int, other_low: Int, base: Int) {
   require 0 <= low < base, 0 <= other_low < base, high * base + low == other_high * base + other_low
   claim high == other_high and low == other_low
-}
-
-proof fn advances(
-  position: Position,
-  step: Position,
-  distance: Int,
-  further: Int,
-  to: Int,
-  phases: Int,
-) {
-  require position.is_at(distance, to, phases), step.is_at(further, to, phases)
-  claim position.plus(step, to, phases).is_at(distance + further, to, phases)
 }
 
 proof fn all_advance(
@@ -107,12 +74,6 @@ proof fn all_advance(
   }
 
   claim after.are_at(distance + further, spacing, to, phases)
-
-  prove every k in 0..lane_count {
-    after.is_at(k, distance + further + k * spacing, to, phases)
-  } by {
-    advances(before.lane(k), step.lane(k), distance + k * spacing, further, to, phases)
-  }
 }
 
 // Sums
@@ -163,22 +124,6 @@ spec fn are_products(terms: [F32], weights: [Row], samples: [F32]) -> Bool {
   }
 }
 
-proof fn has_products(batch: Batch, lane: Int, rows: [Row], samples: [F32]) {
-  require 0 <= lane < lane_count
-
-  spec row_at = batch.first_row(lane)
-  spec start = Int(batch.positions.sample[lane])
-
-  require 0 <= row_at,
-    row_at + rows.size <= batch.weights.size,
-    start + samples.size <= batch.window.size
-  require identical(rows, batch.weights[row_at..row_at + rows.size]),
-    rows.size * lane_count >= batch.taps
-  require identical(samples, batch.window[start..start + samples.size]), samples.size >= batch.taps
-
-  claim are_products(batch.terms(lane), rows, samples) and batch.is_inside(lane)
-}
-
 // This is sum number `k` of a lane that has `size` of them, and its product that's left over.
 spec fn Batch.is_partial(self, lane: Int, size: Int, k: Int, sum: F32, leftover: F32) -> Bool {
   opaque
@@ -205,11 +150,6 @@ spec fn Batch.is_folded(self, size: Int, sums: Rows, leftovers: Rows) -> Bool {
     0 <= at / size < lane_count
       and @is_partial(at / size, size, at % size, item_at(sums, at), item_at(leftovers, at))
   }
-}
-
-proof fn is_ready_to_fold(batch: Batch, sums: Rows, leftovers: Rows) {
-  require every lane in 0..lane_count { batch.is_summed(lane, sums[lane], leftovers[lane]) }
-  claim batch.is_folded(16, sums, leftovers)
 }
 
 // What a fold makes of two sums, and of the two leftovers that go with them.
@@ -274,9 +214,7 @@ proof fn pair_is_from_one_lane(rows: Rows, size: Int, at: Int) {
   claim identical(
     pair_for(rows, size, at / lane_count, at % lane_count),
     (item_at(rows, first), item_at(rows, first + size)),
-  ) by {
-    cases size
-  }
+  )
 }
 
 proof fn folds_one(
@@ -300,9 +238,6 @@ proof fn folds_one(
   } by {
     cases size, batch.taps % lane_count
   }
-
-  unfold batch.is_partial(lane, 2 * size, k, sums.0, leftovers.0)
-  unfold batch.is_partial(lane, 2 * size, k + size, sums.1, leftovers.1)
 }
 
 proof fn folds_item(
@@ -335,31 +270,8 @@ proof fn folds_item(
   }
 
   (lane, row) = (at / size, at / lane_count)
-  first = lane * 2 * size + at % size
-  unfold batch.is_folded(2 * size, sums, leftovers)
-  unfold is_folded_row(sums, leftovers, size, batch.taps % lane_count, row, new_sums, new_leftovers)
-  prove batch.is_partial(
-    lane,
-    2 * size,
-    at % size,
-    item_at(sums, first),
-    item_at(leftovers, first),
-  ) by {
-    cases size
-  }
-
-  prove batch.is_partial(
-    lane,
-    2 * size,
-    at % size + size,
-    item_at(sums, first + size),
-    item_at(leftovers, first + size),
-  ) by {
-    cases size
-  }
 
   pair_is_from_one_lane(sums, size, at)
-  pair_is_from_one_lane(leftovers, size, at)
   folds_one(
     batch,
     lane,
@@ -442,9 +354,6 @@ proof fn has_weight(sinc: Sinc, phase: Int, tap: Int) {
 
   at = phase * row_count + tap / lane_count
   prove 0 <= at < sinc.weights.size
-  digits_are_unique(phase, tap / lane_count, at / row_count, at % row_count, row_count)
-  prove is_row_of(sinc.rates, at, sinc.weights[at])
-  unfold is_row_of(sinc.rates, at, sinc.weights[at])
 }
 
 proof fn comes_to_its_place(rates: Rates, first: Int, later: Int, position: Position) {

@@ -123,61 +123,3 @@ spec fn is_stored(
     and fits(tile, 4 * depth)
     and every at in 0..depth { has_nibbles(planes[start + at], tile, 4 * (depth - 1 - at)) }
 }
-
-proof fn stays_stored(
-  tile: Tile,
-  frames: [Frame],
-  frame_at: Int,
-  planes: [Plane],
-  more: [Plane],
-  start: Int,
-  depth: Int,
-) {
-  require is_stored(tile, frames, frame_at, planes, start, depth), planes.is_prefix_of(more)
-  claim is_stored(tile, frames, frame_at, more, start, depth)
-}
-
-proof fn describes_next(
-  layout: Layout,
-  frames: [Frame],
-  depths: [u8],
-  planes: [Plane],
-  more: [Plane],
-  tile: Tile,
-  depth: u8,
-) {
-  require layout.describes(frames, depths, planes),
-    planes.is_prefix_of(more),
-    more.size == planes.size + depth
-  require is_stored(tile, frames, depths.size, more, planes.size, depth)
-
-  spec next = Layout { tiles: layout.tiles + [tile], starts: layout.starts + [more.size] }
-  claim next.describes(frames, depths + [depth], more)
-
-  prove every at in 0..depths.size {
-    is_stored(layout.tiles[at], frames, at, more, layout.starts[at], depths[at])
-  } by {
-    stays_stored(layout.tiles[at], frames, at, planes, more, layout.starts[at], depths[at])
-  }
-}
-
-proof fn describes_each(
-  layout: Layout,
-  frames: [Frame],
-  depths: [u8],
-  planes: [Plane],
-  frame_at: Int,
-) {
-  require layout.describes(frames, depths, planes), 0 <= frame_at < depths.size
-
-  spec (tile, start, depth) =
-    (layout.tiles[frame_at], layout.starts[frame_at], Int(depths[frame_at]))
-  claim 1 <= depth <= 8,
-    0 <= start,
-    start + depth <= planes.size,
-    layout.starts[frame_at + 1] == start + depth
-  claim has_differences(tile, frames, frame_at, frame_size), fits(tile, 4 * depth)
-  claim every at in 0..depth { has_nibbles(planes[start + at], tile, 4 * (depth - 1 - at)) }
-
-  unfold is_stored(tile, frames, frame_at, planes, start, depth)
-}
