@@ -48,22 +48,46 @@ On four cores with AVX-512, five seconds of sound take about 20 ms and 6.5 MB, a
 it takes twice as long.
 
 ## What's proved and what's tested
+src/model.stet says what a modulator does, and src/sound_model.stet what the levels and the preview
+are. The plain code and the fast code are each proved to follow them. The longer proofs are in
+src/proofs/.
+
 Proved, for every input:
-- The winner has the lowest score, and a tie goes to the earlier contestant.
-- Simple thresholding is always a contestant, and the winner never scores worse than it.
+- Each lane gives exactly its plain loop's pulses and score, whatever the other lanes hold, and in
+  whatever order the bank's jobs start and finish. (*)
+- A tape plays back the levels that it was given, and replaying it gives the first run's pulses.
+- Each entry in the contest has its own setting's score, on the sound at the chosen rate and volume,
+  and the pulses that come out are the winner's. (*)
+- The winner has the lowest score, and a tie goes to the earlier contestant. Simple thresholding is
+  always a contestant, and the winner never scores worse than it.
+- Thresholding never runs away, however long the sound is. A modulator that does never wins. (*)
+- The levels and the preview are exactly the plain code's. The search for the peak never skips a
+  piece that has it: its bound on the gain is checked first, and if that fails, nothing is skipped.
+- Only the two files are saved. pulses.bin has the winner's pulses in the format above, and
+  preview.wav is their preview. A run takes the folder's lock, removes the old preview, saves the
+  pulses and then saves the preview, and each step waits for the last to succeed.
+- Nothing is saved until the system has said that the recording is neither of those files.
 - Opening a WAV file and reading its samples can't panic, and never give a sample that's infinite or
   not a number.
 
-Only tested:
-- Each lane gives exactly its plain loop's pulses and score, on generated input and on whole calls,
-  even beside lanes that overflow or turn to NaN, and in whatever order the cores finish.
-- The levels and the preview are exactly the plain code's, and a recording that's read in place
-  gives the samples that decoding it would.
-- The scores themselves are right, an unstable modulator doesn't win, and the hearing filter follows
-  the standard's table.
-- The saved files are the winner's, two runs don't mix their files, and a recording isn't
-  overwritten.
-- The calls, the resampling and the file formats.
+Where the proofs stop:
+- (*) The prover can't see into `parallel.work_through`, which hands the bank's jobs to the cores.
+  These proofs suppose that `run_on_cores` in src/bank.stet only passes jobs and their results along,
+  as its proved stand-in `run_in_any_order` does. That one call is only tested, on real cores too.
+- Apart from the last, they're about runs that finish. That no good recording causes a panic, and
+  that the bank leaves no job undone, are only tested.
+- The plain code and the fast code use the same settings, hearing filter, sinc function and WAV
+  writer, so their agreeing says nothing about those.
 
-Checked on every run: no score is NaN, there's a score for each setting, and no part of the sound is
-louder than the peak that it was scaled by.
+Only tested:
+- The scores measure what they should: the hearing filter follows the standard's table, and the
+  winner's printed score and its lead match the spectrum of the saved pulses.
+- Thresholding's score is finite, so the table never calls it unstable. A lane that overflows or
+  turns to NaN doesn't stop the run.
+- A save that's cut short by a kill, a power loss or a failing disk leaves no part of a file under
+  either name, and no preview of other pulses. Two runs don't mix their files.
+- A recording's samples are read correctly, and are the same in place as decoded.
+- The calls, the quality of the resampling, the preview's WAV format and the printed table.
+
+Checked on every run: no score is NaN, the hearing filter's weights are finite, every group of
+modulators has run every block, and every level fits in 16 bits.
