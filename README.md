@@ -72,7 +72,7 @@ Proved, for every input:
 
 Where the proofs stop:
 - (*) The prover can't see into `parallel.work_through`, which hands the bank's jobs to the cores.
-  These proofs suppose that `run_on_cores` in src/bank.stet only passes jobs and their results along,
+  These proofs suppose that `run_on_cores` in src/bank.stet only passes jobs and their results on,
   as its proved stand-in `run_in_any_order` does. That one call is only tested, on real cores too.
 - Apart from the last, they're about runs that finish. That no good recording causes a panic, and
   that the bank leaves no job undone, are only tested.
@@ -90,4 +90,4 @@ Only tested:
 - The calls, the quality of the resampling, the preview's WAV format and the printed table.
 
 Checked on every run: no score is NaN, the hearing filter's weights are finite, every group of
-modulators has run every block, and every level fits in 16 bits.
+modulators has run every block, there's a score for each setting, and every level fits in 16 bits.

@@ -53,6 +53,9 @@ claim before save(folder, _, _) {
 fn pulses_path(folder: Path) -> Path { "{folder}/pulses.bin" }
 fn preview_path(folder: Path) -> Path { "{folder}/preview.wav" }
 
+// With the slash, the folder itself is locked.
+fn lock_path(folder: Path) -> Path { "{folder}/" }
+
 fn read_recording(path: Path, folder: Path) -> wav.Recording {
   contents = io.read(path) catch e { fail Failure.bad_input("{e}") }
   for output in [pulses_path(folder), preview_path(folder)] {
@@ -71,7 +74,10 @@ fn read_recording(path: Path, folder: Path) -> wav.Recording {
 // first, in case they're cut short.
 fn save(folder: Path, train: [u32], rate: PulseRate) {
   claim never uses files except [io.make_folders, io.lock, io.remove, io.save]
-  claim before io.remove(path, _) { path == preview_path(folder) and io.lock returned _ }
+  claim before io.remove(path, _) {
+    path == preview_path(folder) and io.lock(lock_path(folder)) returned _
+  }
+
   claim before io.save(path, contents, _) {
     io.remove(preview_path(folder)) returned _
       and ((path == pulses_path(folder) and contents == pulses.encode(train, rate))
@@ -86,7 +92,7 @@ fn save(folder: Path, train: [u32], rate: PulseRate) {
 
   preview_file = preview.encode(train, rate)
   io.make_folders(folder)
-  _lock = io.lock("{folder}/")
+  _lock = io.lock(lock_path(folder))
   io.remove(preview_path(folder))
   io.save(pulses_path(folder), pulses.encode(train, rate))
   io.save(preview_path(folder), preview_file)
