@@ -3,7 +3,7 @@ fn chunk(name: Str, body: [u8]) -> List<u8> {
 }
 
 fn format_body(tag: u16, bits: u16, channels: u16 = 1, rate: u32 = 8000) -> List<u8> {
-  block_size = channels * bits / 8
+  block_size = channels * ((bits + 7) / 8)
   var body = List<u8>()
   body.put_le16(tag)
   body.put_le16(channels)
@@ -36,6 +36,11 @@ test "each encoding is read" {
 
   extension: List<u8> = [22, 0, 16, 0, 4, 0, 0, 0, 1, 0]
   expect decoded(format_body(0xfffe, 16) + extension + List.filled(14, u8(0)), [0, 0x40]) == [0.5]
+}
+
+test "samples of 12 and 20 bits are read from the top of their bytes" {
+  expect decoded(format_body(1, 12), [0, 0x80, 0x10, 0]) == [-1.0, 1.0 / 2048.0]
+  expect decoded(format_body(1, 20), [0, 0, 0x80, 0x10, 0, 0]) == [-1.0, 1.0 / 524_288.0]
 }
 
 test "channels are mixed" {
