@@ -14,6 +14,16 @@ fn format_body(tag: u16, bits: u16, channels: u16 = 1, rate: u32 = 8000) -> List
   body
 }
 
+// Gives the width in whole bytes, and then how many of those bits are used.
+fn extensible_body(tag: u16, bits: u16, channels: u16 = 1) -> List<u8> {
+  var body = format_body(0xfffe, (bits + 7) / 8 * 8, channels)
+  body.put_le16(22)  // The size of the rest.
+  body.put_le16(bits)
+  body.put_le32(0)  // Where the speakers are.
+  body.put_le32(tag)
+  body + [0, 0, 0x10, 0, 0x80, 0, 0, 0xaa, 0, 0x38, 0x9b, 0x71]
+}
+
 // The chunk in the middle has an odd size, and has to be skipped.
 fn wav_file(format: [u8], samples: [u8]) -> List<u8> {
   chunk("RIFF", concat([
@@ -41,6 +51,27 @@ test "each encoding is read" {
 test "samples of 12 and 20 bits are read from the top of their bytes" {
   expect decoded(format_body(1, 12), [0, 0x80, 0x10, 0]) == [-1.0, 1.0 / 2048.0]
   expect decoded(format_body(1, 20), [0, 0, 0x80, 0x10, 0, 0]) == [-1.0, 1.0 / 524_288.0]
+}
+
+// A sample lies at the top of the fewest bytes that hold it. It's signed, unless that's one byte.
+fn stored_integer(level: Int, bits: Int) -> List<u8> {
+  size = bits.ceil_div(8)
+  stored = if size == 1 { level + 128 } else { level * 2.pow(8 * size - bits) }
+  copy u32.wrap(stored).le_bytes()[..size]
+}
+
+test "integers of any width from 8 to 32 bits are read and mixed" (noise: List<i32>) {
+  (bits, channels) = (each(8..=32), each(1..=3))
+  full_scale = 2.pow(bits - 1)
+  drawn = [-full_scale, full_scale - 1, 1] + noise.map(number => Int(number) >> (32 - bits))
+  levels = drawn[..drawn.size / channels * channels]
+  samples = levels.flat_map(level => stored_integer(level, bits))
+  mixed = levels.chunks(channels).map(block => F32(F64(block.sum()) / F64(channels * full_scale)))
+  (width, count) = (u16(bits), u16(channels))
+  for format in [format_body(1, width, count), extensible_body(1, width, count)] {
+    expect open(wav_file(format, samples)).signal().to_sound()
+      == Sound { rate: 8000, samples: mixed }
+  }
 }
 
 test "channels are mixed" {
