@@ -9,8 +9,8 @@ saves the best one's pulses with a preview to listen to.
     tmp/buzzer chirp -o tmp/bird --rate 250000 --volume 70
     tmp/buzzer file tmp/cow/preview.wav -o tmp/mine
 
-- The sound is `moo`, `meow`, `chirp` or `file WAV`. A WAV file may hold integers or floats, at
-  1,000 to 1,000,000 samples a second. Its channels are mixed.
+- The sound is `moo`, `meow`, `chirp` or `file WAV`. A WAV file may hold integers of 8 to 32 bits
+  or floats of 32 or 64, at 1,000 to 1,000,000 samples a second. Its channels are mixed.
 - `--rate` is pulses per second, from 100,000 to 1,000,000. It's 384,000 by default. Below about
   200,000, expect a lot of hiss.
 - `--volume` is the sound's peak, as a percentage of the buzzer's swing. It's 50 by default.

@@ -6,7 +6,7 @@ pub table Problem | message: LogLine {
   not_wav         | "it isn't a WAV file"
   cut_short       | "it ends too soon"
   damaged         | "its format is missing, or doesn't fit its samples"
-  unsupported     | "its samples aren't integers of 8 to 32 bits, or floats"
+  unsupported     | "its samples aren't integers of 8 to 32 bits, or floats of 32 or 64"
   bad_rate        | "its sample rate isn't from 1,000 to 1,000,000"
   bad_sample      | "a sample is too large, or isn't a number"
 }
@@ -122,14 +122,15 @@ fn read_format(chunk: [u8]) -> Format {
   Format { encoding, channels, rate }
 }
 
+// An integer lies at the top of the fewest bytes that hold it, so it's read as if it filled them.
 table find_encoding(tag: u16, bits: u16) -> Encoding? {
-  wav.integer_tag | 8  => :unsigned8
-  wav.integer_tag | 16 => :signed16
-  wav.integer_tag | 24 => :signed24
-  wav.integer_tag | 32 => :signed32
-  wav.float_tag   | 32 => :float32
-  wav.float_tag   | 64 => :float64
-  _               | _  => none
+  wav.integer_tag | 8       => :unsigned8
+  wav.integer_tag | 9..=16  => :signed16
+  wav.integer_tag | 17..=24 => :signed24
+  wav.integer_tag | 25..=32 => :signed32
+  wav.float_tag   | 32      => :float32
+  wav.float_tag   | 64      => :float64
+  _               | _       => none
 }
 
 fn read_samples(chunk: [u8], format: Format) -> Sound {

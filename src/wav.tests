@@ -95,6 +95,17 @@ test "each problem is named" {
   expect decoded(format_body(3, 64), F64.max_value().bits().le_bytes()) fails :bad_sample
 }
 
+test "other widths are refused" {
+  (tag, bits) = each((1, 0), (1, 7), (1, 33), (1, 64), (3, 16), (3, 24), (3, 31), (3, 63))
+  expect decoded(format_body(u16(tag), u16(bits)), []) fails :unsupported
+}
+
+test "samples that are packed tighter or looser than whole bytes aren't guessed at" {
+  var format = format_body(1, 12, channels: 2)
+  format.store_le16(12, each(3, 8))  // The size of a block.
+  expect decoded(format, List.filled(24, u8(0))) fails :damaged
+}
+
 test "a file that's cut anywhere is refused" {
   file = wav_file(format_body(1, 16), [1, 2, 3, 4])
   for size in 12..file.size { expect decode(file[..size]) fails :cut_short }
