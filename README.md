@@ -60,13 +60,15 @@ Proved, for every input:
   and the pulses that come out are the winner's. (*)
 - The winner has the lowest score, and a tie goes to the earlier contestant. Simple thresholding is
   always a contestant, and the winner never scores worse than it.
-- Thresholding never runs away, however long the sound is. A modulator that does never wins. (*)
+- Thresholding never goes unstable, however long the sound is. A modulator that does never wins. (*)
+  NOTES.md says what counts as unstable. A stable one can win while it hardly plays the sound.
 - The levels and the preview are exactly the plain code's. The search for the peak never skips a
   piece that has it: its bound on the gain is checked first, and if that fails, nothing is skipped.
 - Only the two files are saved. pulses.bin has the winner's pulses in the format above, and
   preview.wav is their preview. A run takes the folder's lock, removes the old preview, saves the
   pulses and then saves the preview, and each step waits for the last to succeed.
-- Nothing is saved until the system has said that the recording is neither of those files.
+- Nothing is saved until the system has said that the recording is neither of those files. It can't
+  tell for a recording that's piped in.
 - Opening a WAV file and reading its samples can't panic, and never give a sample that's infinite or
   not a number.
 
@@ -74,18 +76,21 @@ Where the proofs stop:
 - (*) The prover can't see into `parallel.work_through`, which hands the bank's jobs to the cores.
   These proofs suppose that `run_on_cores` in src/bank.stet only passes jobs and their results on,
   as its proved stand-in `run_in_any_order` does. That one call is only tested, on real cores too.
-- Apart from the last, they're about runs that finish. That no good recording causes a panic, and
-  that the bank leaves no job undone, are only tested.
+- Apart from the one on WAV files, they're about runs that finish. That a good recording is accepted
+  and causes no panic, and that the bank leaves no job undone, are only tested.
 - The plain code and the fast code use the same settings, hearing filter, sinc function and WAV
   writer, so their agreeing says nothing about those.
 
 Only tested:
-- The scores measure what they should: the hearing filter follows the standard's table, and the
-  winner's printed score and its lead match the spectrum of the saved pulses.
+- A run uses the sound, the options and the folder that you named.
+- The scores measure what they should: the winner's printed score and its lead match the spectrum of
+  the saved pulses, and from 250,000 pulses a second, the hearing filter meets the standard's table.
+  At 100,000, it's within 1 dB up to 10 kHz, and overrates higher noise: by 3 dB at 20 kHz.
 - Thresholding's score is finite, so the table never calls it unstable. A lane that overflows or
   turns to NaN doesn't stop the run.
 - A save that's cut short by a kill, a power loss or a failing disk leaves no part of a file under
-  either name, and no preview of other pulses. Two runs don't mix their files.
+  either name, and no preview of other pulses. A run keeps the lock until it's done, so two runs
+  don't mix their files.
 - A recording's samples are read correctly, and are the same in place as decoded.
 - The calls, the quality of the resampling, the preview's WAV format and the printed table.
 

@@ -1,6 +1,6 @@
 // The units that the modulators work in: levels go in and pulses come out, a frame at a time.
 
-// Pulses per second. The hearing filter is accurate over this range.
+// Pulses per second. Toward the low end, the hearing filter overrates noise above 10 kHz.
 pub type PulseRate = Int where 100_000 <= it <= 1_000_000
 
 // A pulse that's on stands for this level, and one that's off for its negative.
