@@ -10,8 +10,8 @@
   and at a low rate and volume, silence can be a smaller error than hiss. At `--rate 100000
   --volume 1`, a stable winner plays a 440 Hz tone at 1% of the level that was asked for.
 - Should a recording whose channels cancel get a warning? They're mixed, so it's saved as silence.
-- Should a recording that's shorter than its header says be played? It's refused as cut short, unless
-  the size is 0xffffffff, which means "to the end of the file". A recorder that writes to a pipe may
+- Should a recording that's shorter than its header says be played? It's refused as cut short,
+  unless the size is 0xffffffff, which means "to the end". A recorder that writes to a pipe may
   leave some other huge size there. Playing those would let in files that really were cut short.
 - Should the preview be quieter? Below about 200,000 pulses a second, a few of its samples can
   overshoot and are clipped: 8 of 105,600 for `moo --rate 100000`. The pulses aren't affected.
