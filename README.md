@@ -13,7 +13,9 @@ saves the best one's pulses with a preview to listen to.
   or floats of 32 or 64, at 1,000 to 1,000,000 samples a second. Its channels are mixed.
 - `--rate` is pulses per second, from 100,000 to 1,000,000. It's 384,000 by default. Below about
   200,000, expect a lot of hiss.
-- `--volume` is the sound's peak, as a percentage of the buzzer's swing. It's 50 by default.
+- `--volume` is the sound's peak, as a percentage of the buzzer's swing. It's 50 by default. At
+  low rates with volumes under about 10, silence can be a smaller error than hiss. The lowest score
+  still wins, with no warning, so the winner may hardly play the sound.
 - The exit code is 2 for a bad option or recording, and 3 if the results can't be written.
 
 ## What it saves
