@@ -14,12 +14,32 @@ grep -q '^384,000 pulses at 384,000 a second last 1.00 s' report
 [ "$(wc -c < toy/pulses.bin)" -eq 48012 ]
 [ "$(wc -c < toy/preview.wav)" -eq 96044 ]
 
-# A link to an output is still that output.
+# Usage: refused CODE MESSAGE ARGUMENT...
+refused() {
+  expected=$1 message=$2 code=0
+  shift 2
+  before=$(ls -liAR toy)
+  "$PROGRAM" "$@" -o toy > report 2> message || code=$?
+  [ "$code" -eq "$expected" ] || { echo "$*: exit code $code, and not $expected"; exit 1; }
+  [ "$(tail -n 1 message)" = "buzzer: $message" ]
+  [ ! -s report ]
+  [ "$(ls -liAR toy)" = "$before" ]
+}
+
+# An output is still that output through a link, or a pipe with or without a name.
+overwrite="the results would overwrite the recording"
 ln -s toy/preview.wav link.wav
-code=0
-"$PROGRAM" file link.wav -o toy 2> message || code=$?
-[ "$code" -eq 2 ]
-grep -q overwrite message
+refused 2 "$overwrite" file link.wav
+cat toy/preview.wav | refused 2 "$overwrite" file /dev/stdin
+mkfifo pipe
+timeout 60 cp toy/preview.wav pipe &
+refused 2 "$overwrite" file pipe
+
+# A copy isn't, even as standard input, and nor is another recording in a pipe.
+cp toy/preview.wav copy.wav
+"$PROGRAM" file /dev/stdin -o toy < copy.wav > report
+cat tone.wav | "$PROGRAM" file /dev/stdin -o toy > report
+cmp copy.wav toy/preview.wav
 
 # Each call has its own length, and is the same every time.
 for call in moo:2.20 meow:1.10 chirp:0.98; do
