@@ -1,4 +1,5 @@
 // These tests run the real main on a simulated machine.
+import file_details
 import server/scenarios { CommandResult, read_file_bytes, run_command, write_file }
 import ./hearing { Filter }
 import ./modulator
@@ -17,6 +18,41 @@ fn with_tool(scene: fn()) {
 
 fn refusal(message: Str) -> CommandResult {
   CommandResult { exit_code: 2, stderr: "buzzer: {message}\n" }
+}
+
+type DiskEntry = file(List<u8>) | link(List<u8>) | other
+
+fn whole_disk() -> Map<Text, DiskEntry> {
+  var disk = Map<Text, DiskEntry>()
+  for entry in io.walk(".", _ => true) {
+    disk[entry.name] = match entry.stat.kind {
+      :file => :file(io.read(entry.path))
+      :link => :link(file_details.link_target(entry.path))
+      else => :other
+    }
+  }
+
+  disk
+}
+
+// Nothing may be created, changed or removed.
+fn expect_refused(command: Str, expected: CommandResult) {
+  disk = whole_disk()
+  expect run_command(command) == expected
+  expect whole_disk() == disk
+}
+
+// The run has to print and save just what this recording does from an ordinary file into a new
+// folder, and change nothing but the two files in toy.
+fn expect_saved(command: Str, recording: [u8]) {
+  write_file("spare.wav", recording)
+  printed = run_command("file spare.wav -o spare").stdout
+  var disk = whole_disk()
+  disk["toy"] = :other
+  disk["toy/pulses.bin"] = :file(io.read("spare/pulses.bin"))
+  disk["toy/preview.wav"] = :file(io.read("spare/preview.wav"))
+  expect run_command(command) == CommandResult { stdout: printed }
+  expect whole_disk() == disk
 }
 
 test "the winner's pulses and their preview are saved" with scenarios {
@@ -39,6 +75,25 @@ test "a recording isn't overwritten" with scenarios {
     write_file(name, beep())
     expect run_command("file {name} -o .") == refusal("the results would overwrite the recording")
     expect read_file_bytes(name) == beep()
+  })
+}
+
+// The simulated /dev/stdin is a device, which has to be filled first. test/run.sh has real pipes.
+test "a recording is refused just if it may have come from one of the two files" (at: Size)
+    with scenarios {
+  (source, output) = (each("/dev/stdin", "beep.wav"), each("toy/preview.wav", "toy/pulses.bin"))
+  var altered = beep()
+  altered[at % altered.size] ^= 1
+  saved = each(beep(), altered, copy beep()[..at % altered.size], beep() + [0])
+  with_tool(() => {
+    write_file(source, beep())
+    write_file(output, saved)
+    command = "file {source} -o toy"
+    if source == "/dev/stdin" and saved == beep() {
+      expect_refused(command, refusal("the results would overwrite the recording"))
+    } else {
+      expect_saved(command, beep())
+    }
   })
 }
 
