@@ -22,7 +22,7 @@
   The pulses aren't affected.
 - A sound is padded with silence to a multiple of 32 pulses.
 - A recording is refused if it's empty, or needs more pulses than the file's header can count.
-- A recording that's piped in has no name, so it's replaced if it was one of the folder's two files.
+- A recording counts as piped if it comes from anything but an ordinary file.
 - If pulses.bin is a link within the folder, the pulses replace what it leads to. So if that's
   preview.wav, the preview replaces them. A link that leads out of the folder ends the run with 3.
 - Runs that save to one folder take turns. One that's cut short may leave pulses with no preview,

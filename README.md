@@ -21,6 +21,10 @@ saves the best one's pulses with a preview to listen to.
 ## What it saves
 Both files go in the `-o` folder, and replace those of an earlier run.
 
+A recording that's one of those two files is refused, and so is one that comes through a pipe and is
+byte for byte the same as either. An ordinary file that's only a copy is accepted. A recording
+that's altered on its way through a pipe can't be recognized, so its file would be replaced.
+
 **pulses.bin** has the four letters `BUZZ`, the rate and the number of pulses as little-endian
 32-bit numbers, and then the pulses, eight to a byte with the highest bit first. 1 is on. A toy can
 skip the first 12 bytes and shift the rest out of an SPI pin.
@@ -69,8 +73,8 @@ Proved, for every input:
 - Only the two files are saved. pulses.bin has the winner's pulses in the format above, and
   preview.wav is their preview. A run takes the folder's lock, removes the old preview, saves the
   pulses and then saves the preview, and each step waits for the last to succeed.
-- Nothing is saved until the system has said that the recording is neither of those files. It can't
-  tell for a recording that's piped in.
+- Nothing is saved until the system has said that the recording is neither of those files, and a
+  piped one has been found to differ from both. Getting their sizes and bytes is only tested.
 - Opening a WAV file and reading its samples can't panic, and never give a sample that's infinite or
   not a number.
 

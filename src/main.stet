@@ -44,10 +44,18 @@ claim before save(_, train, rate) {
 
 // Nothing is saved to a folder until the recording is known not to be one of its two files.
 claim before save(folder, _, _) {
-  every io.read(recording, _) returned _ {
-    io.is_same_file(recording, pulses_path(folder)) returned false
-      and io.is_same_file(recording, preview_path(folder)) returned false
+  every io.read(recording, _) returned contents {
+    is_known_apart(pulses_path(folder), recording, contents)
+      and is_known_apart(preview_path(folder), recording, contents)
   }
+}
+
+// They're two files, and unless the recording is an ordinary one, their sizes or bytes differ.
+spec fn is_known_apart(output: Path, recording: Path, contents: [u8]) -> Bool {
+  io.is_same_file(recording, output) returned false
+    and (file_size(recording) returned some(_)
+      or (any file_size(path) returned size { path == output and size != contents.size })
+      or (any read_output(path) returned saved { path == output and saved != contents }))
 }
 
 fn pulses_path(folder: Path) -> Path { "{folder}/pulses.bin" }
@@ -56,10 +64,27 @@ fn preview_path(folder: Path) -> Path { "{folder}/preview.wav" }
 // With the slash, the folder itself is locked.
 fn lock_path(folder: Path) -> Path { "{folder}/" }
 
+// Returns none for anything but an ordinary file.
+fn file_size(path: Path) -> Int? {
+  stat = try io.stat(path)
+  if stat.kind is :file { stat.size } else { none }
+}
+
+// This avoids `io.read`, since the claim above takes whatever that reads for a recording.
+fn read_output(output: Path) -> List<u8> { io.open(output).read_all() }
+
+// A pipe doesn't say which file its bytes came from, so any that has the same ones counts.
+fn holds_recording(output: Path, recording: Path, contents: [u8]) -> Bool {
+  if io.is_same_file(recording, output) { return true }
+
+  is_piped = file_size(recording) is none
+  is_piped and file_size(output) == contents.size and read_output(output) == contents
+}
+
 fn read_recording(path: Path, folder: Path) -> wav.Recording {
   contents = io.read(path) catch e { fail Failure.bad_input("{e}") }
   for output in [pulses_path(folder), preview_path(folder)] {
-    is_output = io.is_same_file(path, output) catch e { fail Failure.write_failed("{e}") }
+    is_output = holds_recording(output, path, contents) catch e { fail Failure.write_failed("{e}") }
     if is_output {
       fail Failure.bad_input("the results would overwrite the recording")
     }
