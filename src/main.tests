@@ -97,6 +97,19 @@ test "a recording is refused just if it may have come from one of the two files"
   })
 }
 
+fn link_refusal() -> CommandResult {
+  CommandResult { exit_code: 3, stderr: "buzzer: pulses.bin is a link\n" }
+}
+
+test "a linked pulses.bin loses no file" with scenarios {
+  target: Path = each("preview.wav", "mine.wav")
+  with_tool(() => {
+    write_file("toy/{target}", "precious")
+    file_details.make_symlink(target, "toy/pulses.bin")
+    expect_refused("file beep.wav -o toy", link_refusal())
+  })
+}
+
 test "bad input is refused, and nothing is saved" with scenarios {
   with_tool(() => {
     write_file("words", "moo")
