@@ -103,6 +103,16 @@ fn save(folder: Path, train: [u32], rate: PulseRate) {
     path == preview_path(folder) and io.lock(lock_path(folder)) returned _
   }
 
+  // A save would follow a link to some other file. So once it's this run's turn, pulses.bin has to
+  // be seen not to be one.
+  claim before io.remove(_, _) {
+    after io.lock returned _ {
+      any io.stat_no_follow(path) returned found {
+        path == pulses_path(folder) and found?.kind != :link
+      }
+    }
+  }
+
   claim before io.save(path, contents, _) {
     io.remove(preview_path(folder)) returned _
       and ((path == pulses_path(folder) and contents == pulses.encode(train, rate))

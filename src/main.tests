@@ -110,6 +110,67 @@ test "a linked pulses.bin loses no file" with scenarios {
   })
 }
 
+// What may be found at an output's name. test/run.sh has links that lead out of the folder.
+type Occupant =
+  | nothing
+  | file
+  | hard_link
+  | link_to_file
+  | link_to_pulses
+  | link_to_preview
+  | link_to_folder
+  | link_to_nothing
+
+fn Occupant.put_at(self, path: Path) {
+  match self {
+    :nothing => {}
+    :file => io.save(path, "earlier")
+    :hard_link => file_details.make_hard_link("toy/mine.wav", path)
+    :link_to_file => file_details.make_symlink("mine.wav", path)
+    :link_to_pulses => file_details.make_symlink("pulses.bin", path)
+    :link_to_preview => file_details.make_symlink("preview.wav", path)
+    :link_to_folder => file_details.make_symlink(".", path)
+    :link_to_nothing => file_details.make_symlink("gone", path)
+  }
+}
+
+test "whatever is in the folder, a run changes just the two files, or nothing" with scenarios {
+  (at_pulses, at_preview) = (each(Occupant.all), each(Occupant.all))
+  folder = each("toy", "shortcut")
+  command = "file beep.wav -o {folder}"
+  with_tool(() => {
+    write_file("toy/mine.wav", "precious")
+    file_details.make_symlink("toy", "shortcut")
+    at_pulses.put_at("toy/pulses.bin")
+    at_preview.put_at("toy/preview.wav")
+    if at_pulses is not :nothing | :file | :hard_link {
+      expect_refused(command, link_refusal())
+    } else if at_preview is :link_to_preview {
+      // A loop can't be followed, to tell it from the recording.
+      stderr = "buzzer: \"{folder}/preview.wav\": the path or the operation is invalid\n"
+      expect_refused(command, CommandResult { exit_code: 3, stderr })
+    } else {
+      expect_saved(command, beep())
+    }
+  })
+}
+
+test "a bad recording is refused before a linked pulses.bin is" with scenarios {
+  occupant = each(Occupant.link_to_file, Occupant.link_to_pulses, Occupant.link_to_nothing)
+  overwrite = refusal("the results would overwrite the recording")
+  with_tool(() => {
+    for name in ["toy/mine.wav", "toy/preview.wav", "/dev/stdin"] { write_file(name, beep()) }
+    write_file("words", "moo")
+    write_file("empty", wav.encode(Sound { rate: 8000, samples: [] }))
+    occupant.put_at("toy/pulses.bin")
+    expect_refused("file words -o toy", refusal("can't use the recording: it isn't a WAV file"))
+    expect_refused("file empty -o toy", refusal("the recording is empty"))
+    expect_refused("file toy/preview.wav -o toy", overwrite)
+    expect_refused("file /dev/stdin -o toy", overwrite)
+    if occupant is :link_to_file { expect_refused("file toy/mine.wav -o toy", overwrite) }
+  })
+}
+
 test "bad input is refused, and nothing is saved" with scenarios {
   with_tool(() => {
     write_file("words", "moo")

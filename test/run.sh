@@ -41,6 +41,24 @@ cp toy/preview.wav copy.wav
 cat tone.wav | "$PROGRAM" file /dev/stdin -o toy > report
 cmp copy.wav toy/preview.wav
 
+# A linked pulses.bin is refused after a bad recording, even if it leads where the program can't look.
+for target in preview.wav ../copy.wav ../gone /dev/null; do
+  ln -sf "$target" toy/pulses.bin
+  refused 3 "pulses.bin is a link" moo
+  refused 3 "pulses.bin is a link" file tone.wav
+  cat tone.wav | refused 3 "pulses.bin is a link" file /dev/stdin
+  cat toy/preview.wav | refused 2 "$overwrite" file /dev/stdin
+  head -c 100 tone.wav | refused 2 "can't use the recording: it ends too soon" file /dev/stdin
+done
+
+# A linked preview.wav is itself replaced.
+rm toy/pulses.bin
+mv toy/preview.wav kept.wav
+ln -s ../kept.wav toy/preview.wav
+"$PROGRAM" moo -o toy > report
+[ ! -L toy/preview.wav ]
+cmp kept.wav copy.wav
+
 # Each call has its own length, and is the same every time.
 for call in moo:2.20 meow:1.10 chirp:0.98; do
   "$PROGRAM" "${call%:*}" -o first > report
