@@ -5,6 +5,10 @@
 - Should a recording that's shorter than its header says be played? It's refused as cut short,
   unless the size is 0xffffffff, which means "to the end". A recorder that writes to a pipe may
   leave some other huge size there. Playing those would let in files that really were cut short.
+- Should the program be allowed to read through a link that leads out of the folder? That takes
+  `may read anything` in package.stet. Without it, `file` can't tell whether such a link is the
+  recording, so it exits with 3 and changes nothing. That goes for a preview.wav too, and for one
+  that's a loop of links, though `moo`, `meow` and `chirp` replace those.
 
 ## Rules that must always hold
 1. Each modulator gives exactly the pulses and the score that it would give alone, in a plain loop.
@@ -12,6 +16,10 @@
 3. The lowest score wins. Simple thresholding always takes part, so the winner is never worse.
 4. The pulses that are saved are the winner's, and the preview is the sound of those pulses.
 5. My recording is never overwritten, and a damaged one gets a message instead of a crash.
+6. A run that's refused for its recording, or for a linked pulses.bin, creates, changes and removes
+   nothing.
+7. After a run that exits with 0, pulses.bin and preview.wav hold its results, and no other file has
+   changed.
 
 ## Other rules
 - A modulator is unstable if, at the end of any frame of 32 pulses, the input to its comparator is
@@ -23,7 +31,7 @@
 - A sound is padded with silence to a multiple of 32 pulses.
 - A recording is refused if it's empty, or needs more pulses than the file's header can count.
 - A recording counts as piped if it comes from anything but an ordinary file.
-- If pulses.bin is a link within the folder, the pulses replace what it leads to. So if that's
-  preview.wav, the preview replaces them. A link that leads out of the folder ends the run with 3.
+- A link that leads out of the folder isn't followed, so a recording isn't compared with what's
+  there. The runtime prints a line about that, above the run's own message.
 - Runs that save to one folder take turns. One that's cut short may leave pulses with no preview,
   but never with another run's.

@@ -25,6 +25,10 @@ A recording that's one of those two files is refused, and so is one that comes t
 byte for byte the same as either. An ordinary file that's only a copy is accepted. A recording
 that's altered on its way through a pipe can't be recognized, so its file would be replaced.
 
+If pulses.bin is a symbolic link, the run exits with 3 and changes nothing. Refusals with 2 come
+first. A linked preview.wav is itself replaced, and the folder may be reached through a link. But
+`file` exits with 3 if preview.wav leads out of the folder or in a loop.
+
 **pulses.bin** has the four letters `BUZZ`, the rate and the number of pulses as little-endian
 32-bit numbers, and then the pulses, eight to a byte with the highest bit first. 1 is on. A toy can
 skip the first 12 bytes and shift the rest out of an SPI pin.
@@ -71,8 +75,9 @@ Proved, for every input:
 - The levels and the preview are exactly the plain code's. The search for the peak never skips a
   piece that has it: its bound on the gain is checked first, and if that fails, nothing is skipped.
 - Only the two files are saved. pulses.bin has the winner's pulses in the format above, and
-  preview.wav is their preview. A run takes the folder's lock, removes the old preview, saves the
-  pulses and then saves the preview, and each step waits for the last to succeed.
+  preview.wav is their preview. A run takes the folder's lock, sees that pulses.bin isn't a link,
+  removes the old preview, saves the pulses and then saves the preview, and each step waits for the
+  last to succeed.
 - Nothing is saved until the system has said that the recording is neither of those files, and a
   piped one has been found to differ from both. Getting their sizes and bytes is only tested.
 - Opening a WAV file and reading its samples can't panic, and never give a sample that's infinite or
@@ -86,6 +91,7 @@ Where the proofs stop:
   and causes no panic, and that the bank leaves no job undone, are only tested.
 - The plain code and the fast code use the same settings, hearing filter, sinc function and WAV
   writer, so their agreeing says nothing about those.
+- A link that another program makes in the middle of a save isn't noticed.
 
 Only tested:
 - A run uses the sound, the options and the folder that you named.
@@ -97,6 +103,8 @@ Only tested:
 - A save that's cut short by a kill, a power loss or a failing disk leaves no part of a file under
   either name, and no preview of other pulses. A run keeps the lock until it's done, so two runs
   don't mix their files.
+- Each refusal has its own message and exit code, comes in the right order and changes nothing. A
+  run that succeeds changes no other file, whatever links are in the folder.
 - A recording's samples are read correctly, and are the same in place as decoded.
 - The calls, the quality of the resampling, the preview's WAV format and the printed table.
 

@@ -30,8 +30,8 @@ type Source =
 
 Options is cli.Cli { source as "COMMAND", out as "-o --out FOLDER" }
 
-// The ways that a run can fail. Each one holds the message for the user.
-type Failure = bad_input(Text) | write_failed(Text)
+// The ways that a run is refused. It fails with an `io.Error` if its results can't be written.
+type Failure = bad_input(Text) | linked_pulses
 
 // Only `save` writes files, and it's given the winner's pulses at the rate that was asked for.
 claim never uses files except [files.read, save]
@@ -81,24 +81,48 @@ fn holds_recording(output: Path, recording: Path, contents: [u8]) -> Bool {
   is_piped and file_size(output) == contents.size and read_output(output) == contents
 }
 
-fn read_recording(path: Path, folder: Path) -> wav.Recording {
+fn is_link(path: Path) -> Bool { io.stat_no_follow(path)?.kind == :link }
+
+fn read_recording(path: Path, folder: Path, rate: PulseRate) -> wav.Recording {
   contents = io.read(path) catch e { fail Failure.bad_input("{e}") }
+  has_linked_pulses = is_link(pulses_path(folder)) catch io.Error { reason: :not_folder, .. } {
+    false
+  }
+
   for output in [pulses_path(folder), preview_path(folder)] {
-    is_output = holds_recording(output, path, contents) catch e { fail Failure.write_failed("{e}") }
+    is_output = holds_recording(output, path, contents) catch e {
+      // A link may lead where we can't look. It's refused below, after the recording's own faults.
+      if has_linked_pulses { continue }
+      fail e
+    }
+
     if is_output {
       fail Failure.bad_input("the results would overwrite the recording")
     }
   }
 
-  wav.open(contents) catch e {
-    fail Failure.bad_input("can't use the recording: {e.message}")
+  recording = open_recording(contents, rate) catch wav.Problem(problem) {
+    fail Failure.bad_input("can't use the recording: {problem.message}")
   }
+
+  if has_linked_pulses { fail Failure.linked_pulses }
+  recording
+}
+
+fn open_recording(take contents: List<u8>, rate: PulseRate) -> wav.Recording {
+  recording = wav.open(contents)
+  if recording.signal().size() == 0 { fail Failure.bad_input("the recording is empty") }
+  if recording.signal().size_at(rate) > pulses.max_pulses {
+    fail Failure.bad_input("the recording is too long for a pulse file")
+  }
+
+  recording
 }
 
 // A preview always belongs to the pulses beside it. So runs take turns, and remove an old preview
 // first, in case they're cut short.
 fn save(folder: Path, train: [u32], rate: PulseRate) {
-  claim never uses files except [io.make_folders, io.lock, io.remove, io.save]
+  claim never uses files except [io.make_folders, io.lock, io.stat_no_follow, io.remove, io.save]
   claim before io.remove(path, _) {
     path == preview_path(folder) and io.lock(lock_path(folder)) returned _
   }
@@ -128,6 +152,7 @@ fn save(folder: Path, train: [u32], rate: PulseRate) {
   preview_file = preview.encode(train, rate)
   io.make_folders(folder)
   _lock = io.lock(lock_path(folder))
+  if is_link(pulses_path(folder)) { fail Failure.linked_pulses }
   io.remove(preview_path(folder))
   io.save(pulses_path(folder), pulses.encode(train, rate))
   io.save(preview_path(folder), preview_file)
@@ -136,11 +161,6 @@ fn save(folder: Path, train: [u32], rate: PulseRate) {
 fn hold_contest(signal: Signal, options: Options) -> contest.Results {
   spec sound = levels_of(signal.all_samples(), signal.rate, options.rate, options.volume)
   claim if succeeds and bank.cores_are_faithful() { result.are_exact(sound, options.rate) }
-
-  if signal.size() == 0 { fail Failure.bad_input("the recording is empty") }
-  if signal.size_at(options.rate) > pulses.max_pulses {
-    fail Failure.bad_input("the recording is too long for a pulse file")
-  }
 
   contest.hold(Levels(signal, options.rate, options.volume), shaping.shapers(), options.rate)
 }
@@ -152,13 +172,11 @@ fn run(options: Options) {
     :moo => hold_contest(Call.moo.sound().signal(), options)
     :meow => hold_contest(Call.meow.sound().signal(), options)
     :chirp => hold_contest(Call.chirp.sound().signal(), options)
-    :file(file) => hold_contest(read_recording(file.path(), folder).signal(), options)
+    :file(file) => hold_contest(read_recording(file.path(), folder, rate).signal(), options)
   }
 
-  save(folder, results.winning_pulses, rate) catch e { fail Failure.write_failed("{e}") }
-  io.with_stdout(print => print(report.text(results, rate))) catch e {
-    fail Failure.write_failed("{e}")
-  }
+  save(folder, results.winning_pulses, rate)
+  io.with_stdout(print => print(report.text(results, rate)))
 }
 
 fn report_error(exit_code: u8, message: Str) -> u8 {
@@ -169,8 +187,9 @@ fn main() -> u8 {
   options = cli.read<Options>("buzzer") catch e { return cli.report(e) }
   run(options) catch failure {
     return match failure {
-      :bad_input(message) => report_error(2, message)
-      :write_failed(message) => report_error(3, message)
+      Failure(:bad_input(message)) => report_error(2, message)
+      Failure(:linked_pulses) => report_error(3, "pulses.bin is a link")
+      io.Error(e) => report_error(3, "{e}")
     }
   }
 
