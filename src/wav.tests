@@ -1,38 +1,4 @@
-fn chunk(name: Str, body: [u8]) -> List<u8> {
-  concat([name, u32(body.size).le_bytes(), body, List.filled(body.size % 2, u8(0))])
-}
-
-fn format_body(tag: u16, bits: u16, channels: u16 = 1, rate: u32 = 8000) -> List<u8> {
-  block_size = channels * ((bits + 7) / 8)
-  var body = List<u8>()
-  body.put_le16(tag)
-  body.put_le16(channels)
-  body.put_le32(rate)
-  body.put_le32(rate * block_size)
-  body.put_le16(block_size)
-  body.put_le16(bits)
-  body
-}
-
-// Gives the width in whole bytes, and then how many of those bits are used.
-fn extensible_body(tag: u16, bits: u16, channels: u16 = 1) -> List<u8> {
-  var body = format_body(0xfffe, (bits + 7) / 8 * 8, channels)
-  body.put_le16(22)  // The size of the rest.
-  body.put_le16(bits)
-  body.put_le32(0)  // Where the speakers are.
-  body.put_le32(tag)
-  body + [0, 0, 0x10, 0, 0x80, 0, 0, 0xaa, 0, 0x38, 0x9b, 0x71]
-}
-
-// The chunk in the middle has an odd size, and has to be skipped.
-fn wav_file(format: [u8], samples: [u8]) -> List<u8> {
-  chunk("RIFF", concat([
-    "WAVE",
-    chunk("fmt ", format),
-    chunk("LIST", "odd"),
-    chunk("data", samples),
-  ]))
-}
+import ./wav_files { chunk, extensible_body, format_body, stored_integer, wav_file }
 
 fn decoded(format: [u8], samples: [u8]) -> List<F32> { decode(wav_file(format, samples)).samples }
 
@@ -51,13 +17,6 @@ test "each encoding is read" {
 test "samples of 12 and 20 bits are read from the top of their bytes" {
   expect decoded(format_body(1, 12), [0, 0x80, 0x10, 0]) == [-1.0, 1.0 / 2048.0]
   expect decoded(format_body(1, 20), [0, 0, 0x80, 0x10, 0, 0]) == [-1.0, 1.0 / 524_288.0]
-}
-
-// A sample lies at the top of the fewest bytes that hold it. It's signed, unless that's one byte.
-fn stored_integer(level: Int, bits: Int) -> List<u8> {
-  size = bits.ceil_div(8)
-  stored = if size == 1 { level + 128 } else { level * 2.pow(8 * size - bits) }
-  copy u32.wrap(stored).le_bytes()[..size]
 }
 
 test "integers of any width from 8 to 32 bits are read and mixed" (noise: List<i32>) {
