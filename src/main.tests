@@ -6,6 +6,7 @@ import ./modulator
 import ./plain
 import ./signals { Stored }
 import ./sound { Sound }
+import ./wav_files { format_body, stored_integer, wav_file }
 
 fn beep() -> List<u8> {
   wav.encode(Sound { rate: 8000, samples: List.filled_by(24, at => (F32(at) / 2.0).sin()) })
@@ -168,6 +169,22 @@ test "a bad recording is refused before a linked pulses.bin is" with scenarios {
     expect_refused("file toy/preview.wav -o toy", overwrite)
     expect_refused("file /dev/stdin -o toy", overwrite)
     if occupant is :link_to_file { expect_refused("file toy/mine.wav -o toy", overwrite) }
+  })
+}
+
+fn recording_of(levels: [Int], channels: u16 = 1) -> List<u8> {
+  wav_file(format_body(1, 16, channels, 4096), levels.flat_map(level => stored_integer(level, 16)))
+}
+
+test "silence and channels that cancel are refused" with scenarios {
+  cancelling = [16_446, -16_446, -16_446, 16_446, 16_446, -16_446, -16_446, 16_446]
+  recording = each(recording_of(cancelling, channels: 2), recording_of([0; 8]))
+  occupant = each(Occupant.nothing, Occupant.file, Occupant.link_to_nothing)
+  with_tool(() => {
+    if occupant is not :nothing { io.make_folders("toy") }
+    occupant.put_at("toy/pulses.bin")
+    write_file("in.wav", recording)
+    expect_refused("file in.wav -o toy", refusal("the recording is silent, or its channels cancel"))
   })
 }
 
