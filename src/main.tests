@@ -6,7 +6,7 @@ import ./modulator
 import ./plain
 import ./signals { Stored }
 import ./sound { Sound }
-import ./wav_files { format_body, stored_integer, wav_file }
+import ./wav_files { chunk, format_body, stored_integer, wav_file }
 
 fn beep() -> List<u8> {
   wav.encode(Sound { rate: 8000, samples: List.filled_by(24, at => (F32(at) / 2.0).sin()) })
@@ -185,6 +185,45 @@ test "silence and channels that cancel are refused" with scenarios {
     occupant.put_at("toy/pulses.bin")
     write_file("in.wav", recording)
     expect_refused("file in.wav -o toy", refusal("the recording is silent, or its channels cancel"))
+  })
+}
+
+// A level of 1 is the faintest that the encoding can hold. A float's 0 is stored as negative zero.
+fn stored_level(level: Int, tag: Int, bits: Int) -> List<u8> {
+  if tag == 1 { return stored_integer(level, bits) }
+
+  sign = if level <= 0 { u64(1) << (bits - 1) } else { 0 }
+  copy (sign | u64(level.abs())).le_bytes()[..bits / 8]
+}
+
+test "a recording is silent just if all of its mixed samples are zero" (noise: List<i8>, at: Size) {
+  (tag, bits) = each((1, 8), (1, 16), (1, 24), (1, 32), (3, 32), (3, 64))
+  weights: List<Int> = each([0], [1, -1], [1, 1, -2])
+  nudge = each(-1..=1)
+  var levels = (noise + [0]).flat_map(number => weights.map(weight => number / 4 * weight))
+  levels[at % levels.size] += nudge
+  format = format_body(u16(tag), u16(bits), u16(weights.size))
+  file = wav_file(format, levels.flat_map(level => stored_level(level, tag, bits)))
+    + chunk("LIST", "after")
+  if nudge == 0 {
+    message = "the recording is silent, or its channels cancel"
+    expect open_recording(file, 384_000) fails Failure(:bad_input(message))
+  } else {
+    expect open_recording(file, 384_000).signal().size() == noise.size + 1
+  }
+}
+
+test "a silent recording that's damaged or about to be overwritten keeps that message"
+    with scenarios {
+  silence = recording_of([0; 8])
+  with_tool(() => {
+    for name in ["toy/preview.wav", "/dev/stdin"] {
+      write_file(name, silence)
+      expect_refused("file {name} -o toy", refusal("the results would overwrite the recording"))
+    }
+
+    write_file("cut.wav", silence[..silence.size - 2])
+    expect_refused("file cut.wav -o toy", refusal("can't use the recording: it ends too soon"))
   })
 }
 
