@@ -1,7 +1,9 @@
 # Notes
 
 ## Open questions
-- Should a recording whose channels cancel get a warning? They're mixed, so it's saved as silence.
+- Should a recording that's too faint for a 32-bit float be scaled up, or refused? Any mixed sample
+  that isn't zero is enough to be accepted. But if all are under about 1e-45, they round to zero,
+  and silence is saved.
 - Should a recording that's shorter than its header says be played? It's refused as cut short,
   unless the size is 0xffffffff, which means "to the end". A recorder that writes to a pipe may
   leave some other huge size there. Playing those would let in files that really were cut short.
@@ -30,6 +32,7 @@
   The pulses aren't affected.
 - A sound is padded with silence to a multiple of 32 pulses.
 - A recording is refused if it's empty, or needs more pulses than the file's header can count.
+  One that's both silent and too long is called silent.
 - A recording counts as piped if it comes from anything but an ordinary file.
 - A link that leads out of the folder isn't followed, so a recording isn't compared with what's
   there. The runtime prints a line about that, above the run's own message.

@@ -10,7 +10,8 @@ saves the best one's pulses with a preview to listen to.
     tmp/buzzer file tmp/cow/preview.wav -o tmp/mine
 
 - The sound is `moo`, `meow`, `chirp` or `file WAV`. A WAV file may hold integers of 8 to 32 bits
-  or floats of 32 or 64, at 1,000 to 1,000,000 samples a second. Its channels are mixed.
+  or floats of 32 or 64, at 1,000 to 1,000,000 samples a second. Its channels are mixed, and it's
+  refused if that leaves every sample exactly zero.
 - `--rate` is pulses per second, from 100,000 to 1,000,000. It's 384,000 by default. Below about
   200,000, expect a lot of hiss.
 - `--volume` is the sound's peak, as a percentage of the buzzer's swing. It's 50 by default. At
@@ -105,6 +106,7 @@ Only tested:
   don't mix their files.
 - Each refusal has its own message and exit code, comes in the right order and changes nothing. A
   run that succeeds changes no other file, whatever links are in the folder.
+- A recording is refused as silent just if all of its mixed samples are zero.
 - A recording's samples are read correctly, and are the same in place as decoded.
 - The calls, the quality of the resampling, the preview's WAV format and the printed table.
 

@@ -110,6 +110,10 @@ fn read_recording(path: Path, folder: Path, rate: PulseRate) -> wav.Recording {
 }
 
 fn open_recording(take contents: List<u8>, rate: PulseRate) -> wav.Recording {
+  if wav.is_silent(contents) {
+    fail Failure.bad_input("the recording is silent, or its channels cancel")
+  }
+
   recording = wav.open(contents)
   if recording.signal().size() == 0 { fail Failure.bad_input("the recording is empty") }
   if recording.signal().size_at(rate) > pulses.max_pulses {

@@ -78,6 +78,33 @@ pub fn decode(file: [u8]) -> Sound {
   }
 }
 
+// Returns true if the file has samples, and they all mix to exactly zero. It reads them afresh,
+// since decoding can round the faintest to zero.
+pub fn is_silent(file: [u8]) -> Bool {
+  claim never panics
+
+  layout = read_layout(file)
+  var previous: [u8] = []
+  for piece in file[layout.start..layout.end].chunks(256 * layout.format.block_size()) {
+    // A long silence mostly repeats itself, and comparing is much quicker than mixing.
+    if piece == previous { continue }
+    is_zero = mixes_to_zero(piece, layout.format) catch cursor.Error(_) { fail Problem.cut_short }
+    if not is_zero { return false }
+    previous = piece
+  }
+
+  layout.start < layout.end
+}
+
+fn mixes_to_zero(samples: [u8], format: Format) -> Bool {
+  var input = cursor.new(samples)
+  while not input.is_at_end() {
+    if add_channels(edit input, format) != 0.0 { return false }
+  }
+
+  true
+}
+
 fn read_layout(file: [u8]) -> Layout {
   claim if succeeds { result.start <= result.end <= file.size }
 
@@ -136,9 +163,7 @@ table find_encoding(tag: u16, bits: u16) -> Encoding? {
 fn read_samples(chunk: [u8], format: Format) -> Sound {
   var input = cursor.new(chunk), samples = List<F32>()
   for _ in 0..chunk.size / format.block_size() {
-    var total = 0.0
-    for _ in 0..format.channels { total += read_sample(edit input, format.encoding) }
-    sample = F32(total / F64(format.channels))
+    sample = F32(add_channels(edit input, format) / F64(format.channels))
     if not sample.is_finite() { fail Problem.bad_sample }
     samples.push(sample)
   }
@@ -146,7 +171,13 @@ fn read_samples(chunk: [u8], format: Format) -> Sound {
   Sound { rate: format.rate, samples }
 }
 
-fn read_sample(edit input: cursor.Cursor, encoding: Encoding) -> F64 {
+inline fn add_channels(edit input: cursor.Cursor, format: Format) -> F64 {
+  var total = 0.0
+  for _ in 0..format.channels { total += read_sample(edit input, format.encoding) }
+  total
+}
+
+inline fn read_sample(edit input: cursor.Cursor, encoding: Encoding) -> F64 {
   match encoding {
     :unsigned8 => (F64(input.u8()) - 128.0) / 128.0
     :signed16 => F64(i16.wrap(input.le16())) / 32_768.0

@@ -105,3 +105,14 @@ test "opening refuses just what decoding does" {
   expect open(wav_file(format_body(1, 16, channels: 2), [1, 2])) fails :damaged
   expect open(wav_file(format_body(3, 32), F32.nan().bits().le_bytes())) fails :bad_sample
 }
+
+test "one faint sample is found anywhere in a long silence" {
+  var file = wav_file(format_body(1, 24), List.filled(3 * 800, u8(0)))
+  expect is_silent(file)
+
+  for at in file.size - 3 * 800..file.size by 3 {
+    file[at] = 1
+    expect not is_silent(file)
+    file[at] = 0
+  }
+}

@@ -99,12 +99,13 @@ for volume in 10, 50, 90:
     assert abs(float(lead) - (thresholding - winner)) < 0.2, (lead, thresholding - winner)
     assert abs(float(report.splitlines()[1].split()[1]) - winner) < 0.2, (report, winner)
 
-# Silence stays quiet.
-assert run(bytes(16_000), 8000).returncode == 0
+# The silence after a click stays quiet.
+click = struct.pack("<h", 1)
+assert run(click + bytes(16_000), 8000).returncode == 0
 assert rms(preview()[100:-100]) < 0.001
 
 # Five seconds work at the highest rate, and more pulses than the header can count are refused.
 assert run(second * 5, 44_100, "--rate", "1000000").returncode == 0
 assert os.path.getsize("toy/pulses.bin") == 12 + 5_000_000 // 8
-result = run(bytes(2 * 4_294_968), 1000, "--rate", "1000000")
+result = run(click + bytes(2 * 4_294_967), 1000, "--rate", "1000000")
 assert result.returncode == 2 and "too long" in result.stderr, result.stderr
