@@ -39,7 +39,7 @@ test "channels are mixed" {
 
 test "samples of an unknown size run to the end of the file" {
   var file = wav_file(format_body(1, 8), [0, 192])
-  file.store_le32(file.size - 6, 0xffff_ffff)
+  file.store_le32(file.size - 6, each(0xffff_ffff, 0x7fff_f000, 0x7fff_ffff, 0x8000_0000))
   expect decode(file).samples == [-1.0, 0.5]
 }
 
