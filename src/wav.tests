@@ -43,6 +43,27 @@ test "samples of an unknown size run to the end of the file" {
   expect decode(file).samples == [-1.0, 0.5]
 }
 
+test "a size that overruns the file means its end just if it's 0x7fff0000 or more" (
+  samples: List<u8>,
+  drawn: u32,
+) {
+  size = each(drawn, ~drawn, 0x7ffe_ffff, 0x7fff_0000)
+  (bits, channels) = (each(8, 16, 24), each(1, 2))
+  format = format_body(1, u16(bits), u16(channels))
+  var file = wav_file(format, [])
+  file.store_le32(file.size - 4, size)
+  file.extend(samples)
+  if size <= samples.size { return }
+
+  if size < 0x7fff_0000 {
+    expect open(file) fails :cut_short
+  } else if samples.size % (channels * bits / 8) != 0 {
+    expect open(file) fails :damaged
+  } else {
+    expect open(file).signal().to_sound() == decode(wav_file(format, samples))
+  }
+}
+
 test "each problem is named" {
   expect decode("this isn't a sound") fails :not_wav
   expect decode(chunk("RIFF", concat(["WAVE", chunk("data", "")]))) fails :damaged
