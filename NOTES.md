@@ -4,9 +4,6 @@
 - Should a recording that's too faint for a 32-bit float be scaled up, or refused? Any mixed sample
   that isn't zero is enough to be accepted. But if all are under about 1e-45, they round to zero,
   and silence is saved.
-- Should a recording that's shorter than its header says be played? It's refused as cut short,
-  unless the size is 0xffffffff, which means "to the end". A recorder that writes to a pipe may
-  leave some other huge size there. Playing those would let in files that really were cut short.
 - Should the program be allowed to read through a link that leads out of the folder? That takes
   `may read anything` in package.stet. Without it, `file` can't tell whether such a link is the
   recording, so it exits with 3 and changes nothing. That goes for a preview.wav too, and for one
@@ -33,6 +30,8 @@
 - A sound is padded with silence to a multiple of 32 pulses.
 - A recording is refused if it's empty, or needs more pulses than the file's header can count.
   One that's both silent and too long is called silent.
+- A streamed recording whose last sample is incomplete gets the message that it would with its true
+  size: "its format is missing, or doesn't fit its samples".
 - A recording counts as piped if it comes from anything but an ordinary file.
 - A link that leads out of the folder isn't followed, so a recording isn't compared with what's
   there. The runtime prints a line about that, above the run's own message.

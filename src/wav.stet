@@ -28,8 +28,11 @@ const integer_tag = 1
 const float_tag = 3
 const extensible_tag = 0xfffe
 
-// A program that writes to a pipe can't go back to fill in the size, and leaves this.
-const unknown_size = 0xffff_ffff
+// A program that writes to a pipe can't go back to fill in the size, and leaves a huge one. The
+// largest is never a true size, even if that many bytes remain.
+fn is_placeholder(size: u32, remaining: Size) -> Bool {
+  size == 0xffff_ffff or (size >= 0x7fff_0000 and size > remaining)
+}
 
 // Where a file's samples are, and how they're stored.
 type Layout { format: Format, start: Size, end: Size }
@@ -125,7 +128,7 @@ fn read_chunks(file: [u8]) -> Layout {
     size = input.le32()
     if name == "data".bytes {
       start = file.size - input.rest.size
-      samples = if size == unknown_size { input.rest } else { input.bytes(size) }
+      samples = if is_placeholder(size, input.rest.size) { input.rest } else { input.bytes(size) }
       format = found else fail Problem.damaged
       if samples.size % format.block_size() != 0 { fail Problem.damaged }
       return Layout { format, start, end: start + samples.size }

@@ -64,6 +64,12 @@ test "a size that overruns the file means its end just if it's 0x7fff0000 or mor
   }
 }
 
+test "a huge size that fits the file is believed, unless it's the largest" {
+  expect is_placeholder(0x8000_0000, remaining: 0x7fff_ffff)
+  expect not is_placeholder(0x8000_0000, remaining: each(0x8000_0000, 0x8000_0010))
+  expect is_placeholder(0xffff_ffff, remaining: 1 << 33)
+}
+
 test "each problem is named" {
   expect decode("this isn't a sound") fails :not_wav
   expect decode(chunk("RIFF", concat(["WAVE", chunk("data", "")]))) fails :damaged
