@@ -227,6 +227,46 @@ test "a silent recording that's damaged or about to be overwritten keeps that me
   })
 }
 
+// The true size of its samples is 16.
+fn tone_with_size(data_size: u32) -> List<u8> {
+  var file = recording_of([0, 16_446, 0, -16_446, 0, 16_446, 0, -16_446])
+  file.store_le32(file.size - 20, data_size)
+  file
+}
+
+fn best_row(result: CommandResult) -> Text { result.stdout.lines()[1].trim() }
+
+test "a recording plays the same after a refusal, as a copy and streamed" with scenarios {
+  with_tool(() => {
+    for name in ["toy/preview.wav", "copy.wav", "/dev/stdin"] {
+      write_file(name, tone_with_size(16))
+    }
+
+    expect_refused("file /dev/stdin -o toy", refusal("the results would overwrite the recording"))
+    played = run_command("file toy/preview.wav -o other --volume 30")
+    expect best_row(played) == "1       -48.0 dB  order 3, strength 1.4, notch at 8000 Hz"
+
+    write_file("/dev/stdin", tone_with_size(0x80c2_0000))
+    for name in ["copy.wav", "/dev/stdin"] {
+      expect run_command("file {name} -o toy --volume 30") == played
+      expect saved_files("toy") == saved_files("other")
+    }
+
+    write_file("short.wav", tone_with_size(0x7f7f_0000))
+    expect_refused("file short.wav -o toy", refusal("can't use the recording: it ends too soon"))
+  })
+}
+
+test "channels that cancel but for one step are played" with scenarios {
+  start: List<Int> = [16_446, -16_446, -16_446, 16_446, 16_446, -16_446, -16_446]
+  with_tool(() => {
+    write_file("toy/preview.wav", recording_of(start + [16_446], channels: 2))
+    write_file("/dev/stdin", recording_of(start + [16_447], channels: 2))
+    expect best_row(run_command("file /dev/stdin -o toy"))
+      == "1       -47.0 dB  order 3, strength 1.4, notch at 8000 Hz"
+  })
+}
+
 test "bad input is refused, and nothing is saved" with scenarios {
   with_tool(() => {
     write_file("words", "moo")
