@@ -41,7 +41,7 @@ cp toy/preview.wav copy.wav
 cat tone.wav | "$PROGRAM" file /dev/stdin -o toy > report
 cmp copy.wav toy/preview.wav
 
-# A linked pulses.bin is refused after a bad recording, even if it leads where the program can't look.
+# A linked pulses.bin is refused wherever it leads, but a bad recording comes first.
 for target in preview.wav ../copy.wav ../gone /dev/null; do
   ln -sf "$target" toy/pulses.bin
   refused 3 "pulses.bin is a link" moo
