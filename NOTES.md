@@ -1,13 +1,8 @@
 # Notes
 
 ## Open questions
-- Should a recording that's too faint for a 32-bit float be scaled up, or refused? Any mixed sample
-  that isn't zero is enough to be accepted. But if all are under about 1e-45, they round to zero,
-  and silence is saved.
-- Should the program be allowed to read through a link that leads out of the folder? That takes
-  `may read anything` in package.stet. Without it, `file` can't tell whether such a link is the
-  recording, so it exits with 3 and changes nothing. That goes for a preview.wav too, and for one
-  that's a loop of links, though `moo`, `meow` and `chirp` replace those.
+- Is the dot that starts a file's name an extension? For now it isn't, so `.wav` is named `_wav`
+  and not left with no name.
 
 ## Rules that must always hold
 1. Each modulator gives exactly the pulses and the score that it would give alone, in a plain loop.
@@ -15,10 +10,14 @@
 3. The lowest score wins. Simple thresholding always takes part, so the winner is never worse.
 4. The pulses that are saved are the winner's, and the preview is the sound of those pulses.
 5. My recording is never overwritten, and a damaged one gets a message instead of a crash.
-6. A run that's refused for its recording, or for a linked pulses.bin, creates, changes and removes
-   nothing.
-7. After a run that exits with 0, pulses.bin and preview.wav hold its results, and no other file has
-   changed.
+6. A run that's refused for a recording, for a pack's names or size, or for a linked pulses.bin or
+   sounds.h, creates, changes and removes nothing.
+7. After a run that exits with 0, its two files hold its results, and no other file has changed.
+   They're sounds.h and sounds.wav for a pack, and otherwise pulses.bin and preview.wav.
+8. A pack never exceeds `--fit`, and no higher allowed rate would have fitted.
+9. Each packed sound has exactly the pulses, score and preview that it gets alone, with the same
+   rate, volume and trim.
+10. A trimmed recording gives exactly the results of one that holds just the kept samples.
 
 ## Other rules
 - A modulator is unstable if, at the end of any frame of 32 pulses, the input to its comparator is
@@ -28,8 +27,12 @@
 - Below about 200,000 pulses a second, a few of the preview's samples can overshoot and are clipped.
   The pulses aren't affected.
 - A sound is padded with silence to a multiple of 32 pulses.
-- A recording is refused if it's empty, or needs more pulses than the file's header can count.
-  One that's both silent and too long is called silent.
+- A recording is refused if it's empty. `file` also refuses one that, once trimmed, needs more
+  pulses than the file's header can count. One that's both silent and too long is called silent.
+- Trimming judges a mixed sample before it's rounded to a 32-bit float. The comparison is in 64-bit
+  floats, which is exact for a recording of integers.
+- A bad sample is refused even where trimming would have cut it off.
+- `moo`, `meow` and `chirp` accept `--trim`, and ignore it.
 - A streamed recording whose last sample is incomplete gets the message that it would with its true
   size: "its format is missing, or doesn't fit its samples".
 - A recording counts as piped if it comes from anything but an ordinary file.
