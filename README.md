@@ -11,7 +11,7 @@ saves the best one's pulses with a preview to listen to.
 
 - The sound is `moo`, `meow`, `chirp` or `file WAV`. A WAV file may hold integers of 8 to 32 bits
   or floats of 32 or 64, at 1,000 to 1,000,000 samples a second. Its channels are mixed, and it's
-  refused if that leaves every sample exactly zero.
+  refused as silent if every sample then rounds to zero as a 32-bit float.
 - A recording that's cut short is refused. But a recorder that streams leaves a placeholder for its
   data size, so one of 0x7fff0000 or more that's larger than what remains means "to the end". A
   recording of about 2 GB or more that really was cut short may therefore be accepted.
@@ -109,7 +109,7 @@ Only tested:
   don't mix their files.
 - Each refusal has its own message and exit code, comes in the right order and changes nothing. A
   run that succeeds changes no other file, whatever links are in the folder.
-- A recording is refused as silent just if all of its mixed samples are zero.
+- A recording is refused as silent just if all of its mixed samples round to zero.
 - A recording's samples are read correctly, and are the same in place as decoded. A streamed one's
   are the same as with its true size.
 - The calls, the quality of the resampling, the preview's WAV format and the printed table.

@@ -196,7 +196,10 @@ fn stored_level(level: Int, tag: Int, bits: Int) -> List<u8> {
   copy (sign | u64(level.abs())).le_bytes()[..bits / 8]
 }
 
-test "a recording is silent just if all of its mixed samples are zero" (noise: List<i8>, at: Size) {
+test "a recording is silent just if its mixed samples all round to zero" (
+  noise: List<i8>,
+  at: Size,
+) {
   (tag, bits) = each((1, 8), (1, 16), (1, 24), (1, 32), (3, 32), (3, 64))
   weights: List<Int> = each([0], [1, -1], [1, 1, -2])
   nudge = each(-1..=1)
@@ -205,12 +208,26 @@ test "a recording is silent just if all of its mixed samples are zero" (noise: L
   format = format_body(u16(tag), u16(bits), u16(weights.size))
   file = wav_file(format, levels.flat_map(level => stored_level(level, tag, bits)))
     + chunk("LIST", "after")
-  if nudge == 0 {
+
+  // The faintest 32-bit float only survives if there's no other channel to share it with.
+  rounds_to_zero = tag == 3 and (bits == 64 or weights.size > 1)
+  if nudge == 0 or rounds_to_zero {
     message = "the recording is silent, or its channels cancel"
     expect open_recording(file, 384_000) fails Failure(:bad_input(message))
   } else {
     expect open_recording(file, 384_000).signal().size() == noise.size + 1
   }
+}
+
+test "silence ends just above half of the faintest 32-bit float" with scenarios {
+  half = F64(F32.from_bits(1)).bits() - (1 << 52)
+  with_tool(() => {
+    write_file("in.wav", wav_file(format_body(3, 64), half.le_bytes()))
+    expect_refused("file in.wav -o toy", refusal("the recording is silent, or its channels cancel"))
+
+    write_file("in.wav", wav_file(format_body(3, 64), (half + 1).le_bytes()))
+    expect_saved("file in.wav -o toy", wav_file(format_body(3, 64), F64(1).bits().le_bytes()))
+  })
 }
 
 test "a silent recording that's damaged or about to be overwritten keeps that message"

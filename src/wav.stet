@@ -81,8 +81,8 @@ pub fn decode(file: [u8]) -> Sound {
   }
 }
 
-// Returns true if the file has samples, and they all mix to exactly zero. It reads them afresh,
-// since decoding can round the faintest to zero.
+// Returns true if the file has samples, and they're all zero once mixed and rounded to 32-bit
+// floats.
 pub fn is_silent(file: [u8]) -> Bool {
   claim never panics
 
@@ -102,7 +102,7 @@ pub fn is_silent(file: [u8]) -> Bool {
 fn mixes_to_zero(samples: [u8], format: Format) -> Bool {
   var input = cursor.new(samples)
   while not input.is_at_end() {
-    if add_channels(edit input, format) != 0.0 { return false }
+    if as_mixed(add_channels(edit input, format), format) != 0.0 { return false }
   }
 
   true
@@ -166,13 +166,15 @@ table find_encoding(tag: u16, bits: u16) -> Encoding? {
 fn read_samples(chunk: [u8], format: Format) -> Sound {
   var input = cursor.new(chunk), samples = List<F32>()
   for _ in 0..chunk.size / format.block_size() {
-    sample = F32(add_channels(edit input, format) / F64(format.channels))
+    sample = as_mixed(add_channels(edit input, format), format)
     if not sample.is_finite() { fail Problem.bad_sample }
     samples.push(sample)
   }
 
   Sound { rate: format.rate, samples }
 }
+
+inline fn as_mixed(total: F64, format: Format) -> F32 { F32(total / F64(format.channels)) }
 
 inline fn add_channels(edit input: cursor.Cursor, format: Format) -> F64 {
   var total = 0.0
