@@ -20,6 +20,9 @@ saves the best one's pulses with a preview to listen to.
 - `--volume` is the sound's peak, as a percentage of the buzzer's swing. It's 50 by default. At
   low rates with volumes under about 10, silence can be a smaller error than hiss. The lowest score
   still wins, with no warning, so the winner may hardly play the sound.
+- `--trim P`, from 1 to 50, cuts the quiet ends off a recording. It keeps everything from the first
+  sample that's at least P percent of the largest to the last, and up to 10 ms on each side. The
+  three calls are never trimmed.
 - The exit code is 2 for a bad option or recording, and 3 if the results can't be written.
 
 ## What it saves

@@ -12,14 +12,16 @@ import ./report
 import ./shaping
 import ./sound { Signal, Volume }
 import ./sound_model { levels_of }
+import ./trimming { Trim }
 import ./wav
 
 // Turns an animal call into on-off pulses for a toy buzzer.
 data Options {
   source: Source,
-  out: cli.File,              // the folder for pulses.bin and preview.wav
+  out: cli.File,  // the folder for pulses.bin and preview.wav
   rate: PulseRate = 384_000,  // pulses per second
-  volume: Volume = 50,        // the sound's peak, as a percentage of the buzzer's swing
+  volume: Volume = 50,  // the sound's peak, as a percentage of the buzzer's swing
+  trim: Trim?,  // cut off a recording's ends that are under this percentage of its peak
 }
 
 type Source =
@@ -83,7 +85,7 @@ fn holds_recording(output: Path, recording: Path, contents: [u8]) -> Bool {
 
 fn is_link(path: Path) -> Bool { io.stat_no_follow(path)?.kind == :link }
 
-fn read_recording(path: Path, folder: Path, rate: PulseRate) -> wav.Recording {
+fn read_recording(path: Path, folder: Path, rate: PulseRate, trim: Trim?) -> wav.Recording {
   contents = io.read(path) catch e { fail Failure.bad_input("{e}") }
   has_linked_pulses = is_link(pulses_path(folder)) catch io.Error { reason: :not_folder, .. } {
     false
@@ -101,7 +103,7 @@ fn read_recording(path: Path, folder: Path, rate: PulseRate) -> wav.Recording {
     }
   }
 
-  recording = open_recording(contents, rate) catch wav.Problem(problem) {
+  recording = open_recording(contents, rate, trim) catch wav.Problem(problem) {
     fail Failure.bad_input("can't use the recording: {problem.message}")
   }
 
@@ -109,12 +111,17 @@ fn read_recording(path: Path, folder: Path, rate: PulseRate) -> wav.Recording {
   recording
 }
 
-fn open_recording(take contents: List<u8>, rate: PulseRate) -> wav.Recording {
+fn open_recording(take contents: List<u8>, rate: PulseRate, trim: Trim? = none) -> wav.Recording {
   if wav.is_silent(contents) {
     fail Failure.bad_input("the recording is silent, or its channels cancel")
   }
 
-  recording = wav.open(contents)
+  recording = if trim is some(percent) {
+    wav.open_trimmed(contents, percent)
+  } else {
+    wav.open(contents)
+  }
+
   if recording.signal().size() == 0 { fail Failure.bad_input("the recording is empty") }
   if recording.signal().size_at(rate) > pulses.max_pulses {
     fail Failure.bad_input("the recording is too long for a pulse file")
@@ -176,7 +183,9 @@ fn run(options: Options) {
     :moo => hold_contest(Call.moo.sound().signal(), options)
     :meow => hold_contest(Call.meow.sound().signal(), options)
     :chirp => hold_contest(Call.chirp.sound().signal(), options)
-    :file(file) => hold_contest(read_recording(file.path(), folder, rate).signal(), options)
+    :file(file) => {
+      hold_contest(read_recording(file.path(), folder, rate, options.trim).signal(), options)
+    }
   }
 
   save(folder, results.winning_pulses, rate)

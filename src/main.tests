@@ -292,7 +292,9 @@ test "bad input is refused, and nothing is saved" with scenarios {
     expect run_command("file words -o toy")
       == refusal("can't use the recording: it isn't a WAV file")
     expect run_command("file empty -o toy") == refusal("the recording is empty")
-    for flag in ["--rate 99999", "--rate 1000001", "--volume 0", "--volume 101"] {
+    for flag in [
+      "--rate 99999", "--rate 1000001", "--volume 0", "--volume 101", "--trim 0", "--trim 51",
+    ] {
       expect run_command("file beep.wav -o toy {flag}").exit_code == 2
     }
 
@@ -343,5 +345,23 @@ test "a save that's cut short never leaves part of a file, or another run's prev
     expect run_command("file beep.wav -o toy").exit_code == 0
     scenarios.power_loss()
     expect saved_files("toy") == finished
+  })
+}
+
+// A short tone, and then silence.
+fn peep() -> List<Int> {
+  [0, 0, 0, 16_446, 0, -16_446, 0, 16_446, 0, -16_446] + List.filled(118, 0)
+}
+
+test "a recording is trimmed before it's played" with scenarios {
+  flags = "--rate 100000 --volume 31"
+  with_tool(() => {
+    write_file("peep.wav", recording_of(peep()))
+    write_file("kept.wav", recording_of(peep()[..50]))
+    trimmed = run_command("file peep.wav -o toy --trim 10 {flags}")
+    expect trimmed == run_command("file kept.wav -o spare {flags}")
+    expect saved_files("toy") == saved_files("spare")
+    expect best_row(trimmed) == "1       -15.0 dB  order 1, strength 1.0"
+    expect trimmed.stdout.ends_with("\n1,248 pulses at 100,000 a second last 0.01 s.\n")
   })
 }

@@ -1,6 +1,7 @@
 // Reads and writes WAV files.
 import cursor
 import ./sound { SampleRate, Samples, Signal, Sound }
+import ./trimming { Trim }
 
 pub table Problem | message: LogLine {
   not_wav         | "it isn't a WAV file"
@@ -23,6 +24,8 @@ table Encoding | size: Size {
 type Format { encoding: Encoding, channels: u16, rate: SampleRate } where channels > 0
 
 fn Format.block_size(self) -> Size { @channels * @encoding.size }
+
+fn Format.is_read_in_place(self) -> Bool { @encoding is :signed16 and @channels <= 2 }
 
 const integer_tag = 1
 const float_tag = 3
@@ -48,11 +51,40 @@ pub fn open(take file: List<u8>) -> Recording {
   }
 
   layout = read_layout(file)
-  if layout.format.encoding is :signed16 and layout.format.channels <= 2 {
+  if layout.format.is_read_in_place() {
     :in_place(InPlace { file, layout })
   } else {
     :decoded(decode(file))
   }
+}
+
+// Like `open`, but holds on to just the samples that trimming keeps. The rest are still checked.
+pub fn open_trimmed(file: [u8], trim: Trim) -> Recording {
+  claim never panics
+  claim if succeeds and result is :decoded(sound) {
+    every sample in sound.samples { sample.is_finite() }
+  }
+
+  layout = read_layout(file)
+  (format, bytes) = (layout.format, file[layout.start..layout.end])
+  block_size = format.block_size()
+  (first, end) = trimming.kept_range(bytes.size / block_size, format.rate, trim, at => {
+    magnitude(bytes, format, at)
+  })
+
+  if format.is_read_in_place() {
+    kept = copy bytes[first * block_size..end * block_size]
+    :in_place(InPlace { layout: Layout { format, start: 0, end: kept.size }, file: kept })
+  } else {
+    :decoded(Sound { rate: format.rate, samples: copy decode(file).samples[first..end] })
+  }
+}
+
+// This is of the channels' sum, which for integers is exact where a decoded sample may not be.
+inline fn magnitude(samples: [u8], format: Format, at: Size) -> F64 {
+  var input = cursor.new(samples[at * format.block_size()..])
+  total = add_channels(edit input, format) catch cursor.Error(_) { fail Problem.cut_short }
+  total.abs()
 }
 
 pub fn Recording.signal(self) -> Signal {

@@ -143,3 +143,55 @@ test "one faint sample is found anywhere in a long silence" {
     file[at] = 0
   }
 }
+
+// The ticket's rule, in whole numbers. Each block has a level for each channel.
+fn kept_blocks(blocks: [List<Int>], rate: Int, percent: Int) -> [List<Int>] {
+  mixed = blocks.map(block => block.sum().abs())
+  largest = mixed.max() else return []
+  first = mixed.find_where(level => 100 * level >= percent * largest) else panic("one is loud")
+  last = mixed.find_last_where(level => 100 * level >= percent * largest) else panic("one is loud")
+  blocks[max(first - rate / 100, 0)..=min(last + rate / 100, blocks.size - 1)]
+}
+
+fn file_of(blocks: [List<Int>], bits: Int, channels: Int, rate: Int) -> List<u8> {
+  samples = blocks.flat_map(block => block.flat_map(level => stored_integer(level, bits)))
+  wav_file(format_body(1, u16(bits), u16(channels), u32(rate)), samples)
+}
+
+test "a trimmed recording is one that holds just the kept samples" (noise: List<i8>, trim: Trim) {
+  (bits, channels, rate) = (each(8, 16, 32), each(1..=3), each(1099, 1100))
+  silence = List.filled(each(0, 13) * channels, 0)
+  levels = silence + noise[..noise.size / channels * channels].map(Int) + silence
+  blocks = levels.chunks(channels).map(block => copy block)
+  expect open_trimmed(file_of(blocks, bits, channels, rate), trim).signal().to_sound()
+    == decode(file_of(kept_blocks(blocks, rate, trim), bits, channels, rate))
+}
+
+test "a sample right on the threshold is loud, and the next one down isn't" {
+  (bits, step) = each((16, 301), (24, 80_021), (32, 21_000_001))
+  (channels, trim) = (each(1, 3), each(1..=50))
+  var blocks = List.filled(100, List.filled(channels, 0))
+  for (at, level) in [
+    (5, trim * step - 1),
+    (30, -trim * step),
+    (40, -100 * step),
+    (50, trim * step),
+    (90, 1 - trim * step),
+  ] {
+    blocks[at][0] = level
+  }
+
+  expect open_trimmed(file_of(blocks, bits, channels, 1000), trim).signal().to_sound()
+    == decode(file_of(blocks[20..=60], bits, channels, 1000))
+}
+
+test "floats are trimmed, and a bad one is refused even among those that are cut off" {
+  var samples = List.filled(60, F32(0.1))
+  samples[30] = -4.0
+  good = samples.flat_map(sample => copy sample.bits().le_bytes()[..])
+  format = format_body(3, 32, rate: 1000)
+  expect open_trimmed(wav_file(format, good), 3).signal().to_sound().samples == samples[20..=40]
+
+  bad = each(F32.nan(), F32.infinity()).bits().le_bytes()
+  expect open_trimmed(wav_file(format, concat([bad, good])), 3) fails :bad_sample
+}

@@ -109,3 +109,7 @@ assert run(second * 5, 44_100, "--rate", "1000000").returncode == 0
 assert os.path.getsize("toy/pulses.bin") == 12 + 5_000_000 // 8
 result = run(click + bytes(2 * 4_294_967), 1000, "--rate", "1000000")
 assert result.returncode == 2 and "too long" in result.stderr, result.stderr
+
+# Only what's left after trimming counts.
+result = run(click + bytes(2 * 4_294_967), 1000, "--rate", "1000000", "--trim", "1")
+assert "11,008 pulses" in result.stdout, result.stderr
