@@ -1,10 +1,13 @@
 // Runs every setting on a sound, and picks the one with the least audible error.
 import ./bank
 import ./hearing { Filter }
+import ./levels { Levels }
 import ./model { State }
 import ./modulator { Score }
 import ./pulses { Frame, PulseRate, Source, Train }
 import ./shaping { Setting, Shaper }
+import ./sound { Signal, Volume }
+import ./sound_model { levels_of }
 
 pub data Entry { setting: Setting, score: Score }
 
@@ -61,6 +64,14 @@ pub fn hold<S: Source>(source: S, shapers: [Shaper], rate: PulseRate) -> Results
   winner_at = find_lowest(entries)
   proof model.thresholding_never_runs_away(Filter(rate), source.levels())
   Results { entries, winner_at, winning_pulses: run.pulses(winner_at) }
+}
+
+// The whole contest for one sound, whether it's alone or in a pack.
+pub fn hold_on(signal: Signal, rate: PulseRate, volume: Volume) -> Results {
+  spec sound = levels_of(signal.all_samples(), signal.rate, rate, volume)
+  claim if succeeds and bank.cores_are_faithful() { result.are_exact(sound, rate) }
+
+  hold(Levels(signal, rate, volume), shaping.shapers(), rate)
 }
 
 fn find_lowest(entries: [Entry]) -> Size {

@@ -2,16 +2,12 @@
 import cli
 import io
 import system
-import ./bank
 import ./calls { Call }
 import ./contest
-import ./levels { Levels }
 import ./preview
 import ./pulses { PulseRate }
 import ./report
-import ./shaping
-import ./sound { Signal, Volume }
-import ./sound_model { levels_of }
+import ./sound { Volume }
 import ./trimming { Trim }
 import ./wav
 
@@ -39,8 +35,8 @@ type Failure = bad_input(Text) | linked_pulses
 claim never uses files except [files.read, save]
 
 claim before save(_, train, rate) {
-  any hold_contest(_, options) returned results {
-    train == results.winning_pulses and rate == options.rate
+  any contest.hold_on(_, contest_rate, _) returned results {
+    train == results.winning_pulses and rate == contest_rate
   }
 }
 
@@ -169,22 +165,19 @@ fn save(folder: Path, train: [u32], rate: PulseRate) {
   io.save(preview_path(folder), preview_file)
 }
 
-fn hold_contest(signal: Signal, options: Options) -> contest.Results {
-  spec sound = levels_of(signal.all_samples(), signal.rate, options.rate, options.volume)
-  claim if succeeds and bank.cores_are_faithful() { result.are_exact(sound, options.rate) }
-
-  contest.hold(Levels(signal, options.rate, options.volume), shaping.shapers(), options.rate)
-}
-
 fn run(options: Options) {
   folder = options.out.path()
-  rate = options.rate
+  (rate, volume) = (options.rate, options.volume)
   results = match options.source {
-    :moo => hold_contest(Call.moo.sound().signal(), options)
-    :meow => hold_contest(Call.meow.sound().signal(), options)
-    :chirp => hold_contest(Call.chirp.sound().signal(), options)
+    :moo => contest.hold_on(Call.moo.sound().signal(), rate, volume)
+    :meow => contest.hold_on(Call.meow.sound().signal(), rate, volume)
+    :chirp => contest.hold_on(Call.chirp.sound().signal(), rate, volume)
     :file(file) => {
-      hold_contest(read_recording(file.path(), folder, rate, options.trim).signal(), options)
+      contest.hold_on(
+        read_recording(file.path(), folder, rate, options.trim).signal(),
+        rate,
+        volume,
+      )
     }
   }
 

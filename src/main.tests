@@ -4,6 +4,7 @@ import server/scenarios { CommandResult, read_file_bytes, run_command, write_fil
 import ./hearing { Filter }
 import ./modulator
 import ./plain
+import ./shaping
 import ./signals { Stored }
 import ./sound { Sound }
 import ./wav_files { chunk, format_body, stored_integer, wav_file }
