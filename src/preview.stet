@@ -6,7 +6,7 @@ import ./rows { Row, lane_count, zeros }
 import ./sound_model as model { Rates, sample_at, swings_of }
 import ./wav
 
-const preview_rate = 48_000
+pub const preview_rate = 48_000
 
 // Filtered pulses overshoot, so this leaves them room.
 const preview_swing: F32 = 0.7
