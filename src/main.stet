@@ -28,23 +28,32 @@ type Source =
 
 Options is cli.Cli { source as "COMMAND", out as "-o --out FOLDER" }
 
+// A run saves two files to its folder: the pulses and their preview.
+type Outputs { folder: Path, kind: Kind }
+
+table Kind | pulses_name: Str {
+  alone    | "pulses.bin"
+  packed   | "sounds.h"
+}
+
 // The ways that a run is refused. It fails with an `io.Error` if its results can't be written.
-type Failure = bad_input(Text) | linked_pulses
+type Failure = bad_input(Text) | linked_pulses(Kind)
 
-// Only `save` writes files, and it's given the winner's pulses at the rate that was asked for.
+// Only `save` writes files. A lone sound's are its winner's pulses, at the rate of its contest.
 claim never uses files except [files.read, save]
+claim never uses save except [save_alone]
 
-claim before save(_, train, rate) {
+claim before save_alone(_, train, rate) {
   any contest.hold_on(_, contest_rate, _) returned results {
     train == results.winning_pulses and rate == contest_rate
   }
 }
 
 // Nothing is saved to a folder until the recording is known not to be one of its two files.
-claim before save(folder, _, _) {
+claim before save(outputs, _, _) {
   every io.read(recording, _) returned contents {
-    is_known_apart(pulses_path(folder), recording, contents)
-      and is_known_apart(preview_path(folder), recording, contents)
+    is_known_apart(outputs.pulses_path(), recording, contents)
+      and is_known_apart(outputs.preview_path(), recording, contents)
   }
 }
 
@@ -56,11 +65,22 @@ spec fn is_known_apart(output: Path, recording: Path, contents: [u8]) -> Bool {
       or (any read_output(path) returned saved { path == output and saved != contents }))
 }
 
-fn pulses_path(folder: Path) -> Path { "{folder}/pulses.bin" }
-fn preview_path(folder: Path) -> Path { "{folder}/preview.wav" }
+fn Outputs.pulses_path(self) -> Path {
+  match @kind {
+    :alone => "{@folder}/pulses.bin"
+    :packed => "{@folder}/sounds.h"
+  }
+}
+
+fn Outputs.preview_path(self) -> Path {
+  match @kind {
+    :alone => "{@folder}/preview.wav"
+    :packed => "{@folder}/sounds.wav"
+  }
+}
 
 // With the slash, the folder itself is locked.
-fn lock_path(folder: Path) -> Path { "{folder}/" }
+fn Outputs.lock_path(self) -> Path { "{@folder}/" }
 
 // Returns none for anything but an ordinary file.
 fn file_size(path: Path) -> Int? {
@@ -81,15 +101,18 @@ fn holds_recording(output: Path, recording: Path, contents: [u8]) -> Bool {
 
 fn is_link(path: Path) -> Bool { io.stat_no_follow(path)?.kind == :link }
 
-fn read_recording(path: Path, folder: Path, rate: PulseRate, trim: Trim?) -> wav.Recording {
+// Also returns whether the pulses' file is a link. If so, the recording may not have been compared
+// with the outputs, and the caller has to refuse the run, once its other refusals have had their
+// turn.
+fn read_recording(path: Path, outputs: Outputs, trim: Trim?) -> (wav.Recording, Bool) {
   contents = io.read(path) catch e { fail Failure.bad_input("{e}") }
-  has_linked_pulses = is_link(pulses_path(folder)) catch io.Error { reason: :not_folder, .. } {
+  has_linked_pulses = is_link(outputs.pulses_path()) catch io.Error { reason: :not_folder, .. } {
     false
   }
 
-  for output in [pulses_path(folder), preview_path(folder)] {
+  for output in [outputs.pulses_path(), outputs.preview_path()] {
     is_output = holds_recording(output, path, contents) catch e {
-      // A link may lead where we can't look. It's refused below, after the recording's own faults.
+      // A link may lead where we can't look.
       if has_linked_pulses { continue }
       fail e
     }
@@ -99,15 +122,14 @@ fn read_recording(path: Path, folder: Path, rate: PulseRate, trim: Trim?) -> wav
     }
   }
 
-  recording = open_recording(contents, rate, trim) catch wav.Problem(problem) {
+  recording = open_recording(contents, trim) catch wav.Problem(problem) {
     fail Failure.bad_input("can't use the recording: {problem.message}")
   }
 
-  if has_linked_pulses { fail Failure.linked_pulses }
-  recording
+  (recording, has_linked_pulses)
 }
 
-fn open_recording(take contents: List<u8>, rate: PulseRate, trim: Trim? = none) -> wav.Recording {
+fn open_recording(take contents: List<u8>, trim: Trim? = none) -> wav.Recording {
   if wav.is_silent(contents) {
     fail Failure.bad_input("the recording is silent, or its channels cancel")
   }
@@ -119,50 +141,67 @@ fn open_recording(take contents: List<u8>, rate: PulseRate, trim: Trim? = none) 
   }
 
   if recording.signal().size() == 0 { fail Failure.bad_input("the recording is empty") }
+  recording
+}
+
+fn read_alone(path: Path, folder: Path, rate: PulseRate, trim: Trim?) -> wav.Recording {
+  (recording, has_linked_pulses) = read_recording(path, Outputs { folder, kind: :alone }, trim)
   if recording.signal().size_at(rate) > pulses.max_pulses {
     fail Failure.bad_input("the recording is too long for a pulse file")
   }
 
+  if has_linked_pulses { fail Failure.linked_pulses(:alone) }
   recording
 }
 
 // A preview always belongs to the pulses beside it. So runs take turns, and remove an old preview
 // first, in case they're cut short.
-fn save(folder: Path, train: [u32], rate: PulseRate) {
+fn save(outputs: Outputs, pulse_file: [u8], preview_file: [u8]) {
   claim never uses files except [io.make_folders, io.lock, io.stat_no_follow, io.remove, io.save]
   claim before io.remove(path, _) {
-    path == preview_path(folder) and io.lock(lock_path(folder)) returned _
+    path == outputs.preview_path() and io.lock(outputs.lock_path()) returned _
   }
 
-  // A save would follow a link to some other file. So once it's this run's turn, pulses.bin has to
-  // be seen not to be one.
+  // A save would follow a link to some other file. So once it's this run's turn, the pulses' file
+  // has to be seen not to be one.
   claim before io.remove(_, _) {
     after io.lock returned _ {
       any io.stat_no_follow(path) returned found {
-        path == pulses_path(folder) and found?.kind != :link
+        path == outputs.pulses_path() and found?.kind != :link
       }
     }
   }
 
   claim before io.save(path, contents, _) {
-    io.remove(preview_path(folder)) returned _
-      and ((path == pulses_path(folder) and contents == pulses.encode(train, rate))
-        or (path == preview_path(folder)
-          and contents == preview.encode(train, rate)
-          and io.save(pulses_path(folder)) returned _))
+    io.remove(outputs.preview_path()) returned _
+      and ((path == outputs.pulses_path() and contents == pulse_file)
+        or (path == outputs.preview_path()
+          and contents == preview_file
+          and io.save(outputs.pulses_path()) returned _))
   }
 
   claim if succeeds {
-    io.save(pulses_path(folder)) returned _ and io.save(preview_path(folder)) returned _
+    io.save(outputs.pulses_path()) returned _ and io.save(outputs.preview_path()) returned _
+  }
+
+  io.make_folders(outputs.folder)
+  _lock = io.lock(outputs.lock_path())
+  if is_link(outputs.pulses_path()) { fail Failure.linked_pulses(outputs.kind) }
+  io.remove(outputs.preview_path())
+  io.save(outputs.pulses_path(), pulse_file)
+  io.save(outputs.preview_path(), preview_file)
+}
+
+fn save_alone(folder: Path, train: [u32], rate: PulseRate) {
+  claim if succeeds { save returned _ }
+  claim before save(outputs, pulse_file, preview_file) {
+    outputs == Outputs { folder, kind: :alone }
+      and pulse_file == pulses.encode(train, rate)
+      and preview_file == preview.encode(train, rate)
   }
 
   preview_file = preview.encode(train, rate)
-  io.make_folders(folder)
-  _lock = io.lock(lock_path(folder))
-  if is_link(pulses_path(folder)) { fail Failure.linked_pulses }
-  io.remove(preview_path(folder))
-  io.save(pulses_path(folder), pulses.encode(train, rate))
-  io.save(preview_path(folder), preview_file)
+  save(Outputs { folder, kind: :alone }, pulses.encode(train, rate), preview_file)
 }
 
 fn run(options: Options) {
@@ -173,15 +212,11 @@ fn run(options: Options) {
     :meow => contest.hold_on(Call.meow.sound().signal(), rate, volume)
     :chirp => contest.hold_on(Call.chirp.sound().signal(), rate, volume)
     :file(file) => {
-      contest.hold_on(
-        read_recording(file.path(), folder, rate, options.trim).signal(),
-        rate,
-        volume,
-      )
+      contest.hold_on(read_alone(file.path(), folder, rate, options.trim).signal(), rate, volume)
     }
   }
 
-  save(folder, results.winning_pulses, rate)
+  save_alone(folder, results.winning_pulses, rate)
   io.with_stdout(print => print(report.text(results, rate)))
 }
 
@@ -194,7 +229,7 @@ fn main() -> u8 {
   run(options) catch failure {
     return match failure {
       Failure(:bad_input(message)) => report_error(2, message)
-      Failure(:linked_pulses) => report_error(3, "pulses.bin is a link")
+      Failure(:linked_pulses(kind)) => report_error(3, "{kind.pulses_name} is a link")
       io.Error(e) => report_error(3, "{e}")
     }
   }

@@ -214,9 +214,9 @@ test "a recording is silent just if its mixed samples all round to zero" (
   rounds_to_zero = tag == 3 and (bits == 64 or weights.size > 1)
   if nudge == 0 or rounds_to_zero {
     message = "the recording is silent, or its channels cancel"
-    expect open_recording(file, 384_000) fails Failure(:bad_input(message))
+    expect open_recording(file) fails Failure(:bad_input(message))
   } else {
-    expect open_recording(file, 384_000).signal().size() == noise.size + 1
+    expect open_recording(file).signal().size() == noise.size + 1
   }
 }
 
