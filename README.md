@@ -8,6 +8,7 @@ saves the best one's pulses with a preview to listen to.
     tmp/buzzer moo -o tmp/cow
     tmp/buzzer chirp -o tmp/bird --rate 250000 --volume 70
     tmp/buzzer file tmp/cow/preview.wav -o tmp/mine
+    tmp/buzzer pack moo chirp takes/dog.wav -o tmp/toy --fit 100000 --clock 16000000 --trim 5
 
 - The sound is `moo`, `meow`, `chirp` or `file WAV`. A WAV file may hold integers of 8 to 32 bits
   or floats of 32 or 64, at 1,000 to 1,000,000 samples a second. Its channels are mixed, and it's
@@ -42,6 +43,30 @@ skip the first 12 bytes and shift the rest out of an SPI pin.
 
 **preview.wav** is those pulses as an ideal buzzer would play them, without the ultrasound. It has
 16 bits at 48 kHz, and the buzzer's swing is 70% of its full scale.
+
+## Packing several sounds
+`buzzer pack SOUND... -o FOLDER` fits sounds into a toy's flash. Each is `moo`, `meow`, `chirp` or a
+recording's path, so write `./moo` for a file of that name. Each has its own contest, and is scaled
+to `--volume` by itself. They share the highest rate, from 100,000 up to `--rate`, that meets these
+two options, which other commands refuse:
+- `--fit BYTES` is the most that their pulses may take together, from 4 to 16,777,216, which is the
+  default. Each sound takes a multiple of 4 bytes.
+- `--clock HZ`, from 100,000 to 1,000,000,000, is the chip's clock. The rate has to divide it.
+
+A recording is named after its file, without folders or the last extension, in lower case, and with
+one `_` for each run of anything but ASCII letters and digits. So `takes/Big Dog - 2.wav` is
+`big_dog_2`. The run prints each sound's name, bytes, error and winner, and then the totals.
+
+**sounds.h** is a C header that can be included twice. It defines `BUZZER_RATE`, and for each sound
+`static const unsigned char buzzer_NAME[BYTES] BUZZER_FLASH`, which holds what follows pulses.bin's
+header. `BUZZER_FLASH` is nothing unless your firmware defines it first, as `PROGMEM` for example.
+
+**sounds.wav** has the previews in order, with a quarter of a second of silence between them.
+
+What's said above about overwriting, pipes and links goes for these two files, in place of
+pulses.bin and preview.wav, and for every recording in the pack. Refusals with 2 come in this order:
+a bad option, a clock that no rate divides, a repeated name, the first recording at fault, and
+sounds that don't fit. The last says how many bytes they need at the lowest rate that's allowed.
 
 ## The contest
 The contestants are simple thresholding and 47 noise shapers, which vary in order, strength and

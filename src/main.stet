@@ -1,9 +1,12 @@
-// The command: it gets a sound, holds the contest, and saves the winner.
+// The command: it gets a sound or several, holds a contest for each, and saves the winners.
 import cli
 import io
 import system
 import ./calls { Call }
 import ./contest
+import ./flash { ClockRate, Fit, Limits }
+import ./pack { Pack, Part }
+import ./pack_files
 import ./preview
 import ./pulses { PulseRate }
 import ./report
@@ -14,19 +17,30 @@ import ./wav
 // Turns an animal call into on-off pulses for a toy buzzer.
 data Options {
   source: Source,
-  out: cli.File,  // the folder for pulses.bin and preview.wav
-  rate: PulseRate = 384_000,  // pulses per second
+  out: cli.File,  // the folder for the pulses and their preview
+  rate: PulseRate = 384_000,  // pulses per second, or for pack, the most
   volume: Volume = 50,  // the sound's peak, as a percentage of the buzzer's swing
   trim: Trim?,  // cut off a recording's ends that are under this percentage of its peak
-}
+  fit: Fit?,  // for pack, the most bytes that the pulses may take
+  clock: ClockRate?,  // for pack, the chip's clock, which the rate has to divide
+} where source is :pack(_) or (fit is none and clock is none), "--fit and --clock are only for pack"
 
 type Source =
   | moo                  // synthesize a cow
   | meow                 // synthesize a cat
   | chirp                // synthesize a bird
   | file(wav: cli.File)  // read a WAV file
+  | pack(sound: Sounds)  // fit calls and WAV files into sounds.h
 
-Options is cli.Cli { source as "COMMAND", out as "-o --out FOLDER" }
+type Sounds = List<cli.File> where it.size > 0
+
+Options is cli.Cli {
+  source as "COMMAND",
+  out as "-o --out FOLDER",
+  trim as "--trim P",
+  fit as "--fit BYTES",
+  clock as "--clock HZ"
+}
 
 // A run saves two files to its folder: the pulses and their preview.
 type Outputs { folder: Path, kind: Kind }
@@ -41,7 +55,7 @@ type Failure = bad_input(Text) | linked_pulses(Kind)
 
 // Only `save` writes files. A lone sound's are its winner's pulses, at the rate of its contest.
 claim never uses files except [files.read, save]
-claim never uses save except [save_alone]
+claim never uses save except [save_alone, save_pack]
 
 claim before save_alone(_, train, rate) {
   any contest.hold_on(_, contest_rate, _) returned results {
@@ -204,6 +218,75 @@ fn save_alone(folder: Path, train: [u32], rate: PulseRate) {
   save(Outputs { folder, kind: :alone }, pulses.encode(train, rate), preview_file)
 }
 
+fn save_pack(folder: Path, built: Pack) {
+  claim if succeeds { save returned _ }
+  claim before save(outputs, pulse_file, preview_file) {
+    outputs == Outputs { folder, kind: :packed }
+      and pulse_file == pack_files.c_header(built).bytes
+      and preview_file == pack_files.previews(built)
+  }
+
+  preview_file = pack_files.previews(built)
+  save(Outputs { folder, kind: :packed }, pack_files.c_header(built), preview_file)
+}
+
+// Also returns whether sounds.h was found to be a link, as `read_recording` does.
+fn read_part(sound: cli.File, folder: Path, trim: Trim?) -> (Part, Bool) {
+  name = pack.name_of(sound.text())
+  if Call.from_name(sound.text()) is some(call) {
+    return (Part { name, recording: :decoded(call.sound()) }, false)
+  }
+
+  outputs = Outputs { folder, kind: :packed }
+  (recording, has_linked_pulses) = read_recording(
+    sound.path(),
+    outputs,
+    trim,
+  ) catch Failure(:bad_input(message)) {
+    fail Failure.bad_input("{name}: {message}")
+  }
+
+  (Part { name, recording }, has_linked_pulses)
+}
+
+// Returns all of the sounds, which fit at the lowest rate, or else refuses the pack.
+fn read_parts(sounds: [cli.File], folder: Path, limits: Limits, trim: Trim?) -> List<Part> {
+  lowest_rate = limits.lowest_rate() else fail Failure.bad_input("no rate divides the clock")
+  if pack.first_repeat(sounds.map(sound => pack.name_of(sound.text()))) is some(name) {
+    fail Failure.bad_input("two sounds are named {name}")
+  }
+
+  var parts = List<Part>(), needed = 0, has_linked_pulses = false
+  for sound in sounds {
+    (part, found_link) = read_part(sound, folder, trim)
+    if found_link { has_linked_pulses = true }
+    needed += part.length().bytes_at(lowest_rate)
+
+    // Once they can't fit, the rest are only checked and counted, since they may be huge.
+    if needed <= limits.fit { parts.push(part) }
+  }
+
+  if needed > limits.fit {
+    fail Failure.bad_input("the sounds need at least {needed.with_commas()} bytes")
+  }
+
+  if has_linked_pulses { fail Failure.linked_pulses(:packed) }
+  parts
+}
+
+fn run_pack(sounds: [cli.File], folder: Path, options: Options) {
+  limits = Limits {
+    fit: options.fit else flash.max_fit,
+    top_rate: options.rate,
+    clock: options.clock,
+  }
+
+  parts = read_parts(sounds, folder, limits, options.trim)
+  built = pack.build(parts, limits, options.volume) else panic("they fit at the lowest rate")
+  save_pack(folder, built)
+  io.with_stdout(print => print(report.pack_text(built, limits.fit)))
+}
+
 fn run(options: Options) {
   folder = options.out.path()
   (rate, volume) = (options.rate, options.volume)
@@ -214,6 +297,7 @@ fn run(options: Options) {
     :file(file) => {
       contest.hold_on(read_alone(file.path(), folder, rate, options.trim).signal(), rate, volume)
     }
+    :pack(sounds) => return run_pack(sounds, folder, options)
   }
 
   save_alone(folder, results.winning_pulses, rate)

@@ -366,3 +366,79 @@ test "a recording is trimmed before it's played" with scenarios {
     expect trimmed.stdout.ends_with("\n1,248 pulses at 100,000 a second last 0.01 s.\n")
   })
 }
+
+// Packs
+
+fn big_dog() -> List<u8> {
+  var levels = List.filled(256, 0)
+  for (at, level) in [
+    (10, 3967),
+    (100, 4096),
+    (102, 20_480),
+    (104, -16_446),
+    (106, 16_384),
+    (168, 3967),
+  ] {
+    levels[at] = level
+  }
+
+  recording_of(levels)
+}
+
+test "a pack prints each sound, and then the totals" with scenarios {
+  with_tool(() => {
+    write_file("takes/Big Dog - 2.wav", big_dog())
+    flags = "--trim 20 --fit 1000 --clock 12000000 --rate 500000"
+    stdout = """
+      big_dog_2: 996 bytes, -48.1 dB, order 3, strength 1.3, notch at 8000 Hz
+      Rate: 375,000 pulses a second
+      Flash: 996 of 1,000 bytes
+
+      """
+    expect run_command("pack 'takes/Big Dog - 2.wav' -o toy {flags}") == CommandResult { stdout }
+  })
+}
+
+test "a pack's bad options are refused" with scenarios {
+  with_tool(() => {
+    for flag in ["--fit 3", "--fit 16777217", "--clock 99999", "--clock 1000000001", "--trim 51"] {
+      expect run_command("pack beep.wav -o toy {flag}").exit_code == 2
+    }
+
+    expect run_command("pack -o toy").exit_code == 2
+    for command in ["moo", "meow", "chirp", "file beep.wav"] {
+      for flag in ["--fit 16777216", "--clock 384000"] {
+        result = run_command("{command} -o toy {flag}")
+        expect result.exit_code == 2 and result.stderr.contains("are only for pack")
+      }
+    }
+
+    expect not io.exists("toy")
+  })
+}
+
+test "a pack's refusals come in order, and change nothing" with scenarios {
+  occupant = each(Occupant.nothing, Occupant.file, Occupant.link_to_nothing)
+  with_tool(() => {
+    if occupant is not :nothing { io.make_folders("toy") }
+    occupant.put_at("toy/sounds.h")
+    write_file("Words.txt", "moo")
+    write_file("empty", recording_of([]))
+    write_file("zero.wav", recording_of([0; 8]))
+    write_file("takes/Moo.wav", tone_with_size(16))
+    for (arguments, message) in [
+      ("moo moo x --clock 999999937", "no rate divides the clock"),
+      ("x moo beep.wav takes/Moo.wav x", "two sounds are named moo"),
+      ("moo beep.wav x empty", "x: \"x\": no such file or folder"),
+      ("./meow", "meow: \"./meow\": no such file or folder"),
+      ("beep.wav Words.txt x", "words: can't use the recording: it isn't a WAV file"),
+      ("empty zero.wav", "empty: the recording is empty"),
+      ("zero.wav empty", "zero: the recording is silent, or its channels cancel"),
+      ("moo meow chirp", "the sounds need at least 53,504 bytes"),
+      ("beep.wav takes/Moo.wav", "the sounds need at least 68 bytes"),
+      ("beep.wav --clock 640000", "the sounds need at least 48 bytes"),
+    ] {
+      expect_refused("pack {arguments} -o toy --fit 4", refusal(message))
+    }
+  })
+}

@@ -1,7 +1,9 @@
-// The table of results that's printed.
+// The results that are printed.
 import ./contest { Results }
+import ./flash { Fit }
 import ./hearing { Filter }
 import ./modulator { Score, is_unstable }
+import ./pack { Pack }
 import ./pulses { PulseRate, frame_size, full_swing }
 
 pub fn text(results: Results, rate: PulseRate) -> Text {
@@ -23,6 +25,20 @@ pub fn text(results: Results, rate: PulseRate) -> Text {
   lines.add("Its error is {lead.to_fixed(1)} dB below simple thresholding's.\n")
   lines.add("{count.with_commas()} pulses at {rate.with_commas()} a second")
   lines.add(" last {seconds.to_fixed(2)} s.\n")
+  lines
+}
+
+pub fn pack_text(pack: Pack, fit: Fit) -> Text {
+  var lines = ""
+  for packed in pack.sounds {
+    winner = packed.results.winner()
+    error = error_text(winner.score, packed.results.winning_pulses.size * frame_size, pack.rate)
+    lines.add("{packed.name}: {packed.bytes().with_commas()} bytes, ")
+    lines.add("{error}, {winner.setting.label()}\n")
+  }
+
+  lines.add("Rate: {pack.rate.with_commas()} pulses a second\n")
+  lines.add("Flash: {pack.bytes().with_commas()} of {fit.with_commas()} bytes\n")
   lines
 }
 
