@@ -37,6 +37,7 @@
   size: "its format is missing, or doesn't fit its samples".
 - A recording counts as piped if it comes from anything but an ordinary file.
 - A link that leads out of the folder isn't followed, so a recording isn't compared with what's
-  there. The runtime prints a line about that, above the run's own message.
+  there. The runtime prints a line about that, above the run's own message. If it's the preview, or
+  the preview is a loop of links, the run exits with 3 as soon as it has read a recording.
 - Runs that save to one folder take turns. One that's cut short may leave pulses with no preview,
   but never with another run's.

@@ -123,14 +123,17 @@ type Occupant =
   | link_to_folder
   | link_to_nothing
 
-fn Occupant.put_at(self, path: Path) {
+fn Occupant.put_at(self, path: Path, kind: Kind = :alone) {
+  is_pack = kind is :packed
   match self {
     :nothing => {}
     :file => io.save(path, "earlier")
     :hard_link => file_details.make_hard_link("toy/mine.wav", path)
     :link_to_file => file_details.make_symlink("mine.wav", path)
-    :link_to_pulses => file_details.make_symlink("pulses.bin", path)
-    :link_to_preview => file_details.make_symlink("preview.wav", path)
+    :link_to_pulses =>
+      file_details.make_symlink(if is_pack { "sounds.h" } else { "pulses.bin" }, path)
+    :link_to_preview =>
+      file_details.make_symlink(if is_pack { "sounds.wav" } else { "preview.wav" }, path)
     :link_to_folder => file_details.make_symlink(".", path)
     :link_to_nothing => file_details.make_symlink("gone", path)
   }
@@ -440,5 +443,105 @@ test "a pack's refusals come in order, and change nothing" with scenarios {
     ] {
       expect_refused("pack {arguments} -o toy --fit 4", refusal(message))
     }
+  })
+}
+
+// The contents of sounds.h and sounds.wav.
+fn packed_files(folder: Str) -> (List<u8>?, List<u8>?) {
+  (read_file_bytes("{folder}/sounds.h"), read_file_bytes("{folder}/sounds.wav"))
+}
+
+// The run has to print and save just what it does into a new folder, and change nothing but the two
+// files in toy.
+fn expect_packed(sounds: Str, folder: Str = "toy") {
+  printed = run_command("pack {sounds} -o spare").stdout
+  var disk = whole_disk()
+  disk["toy"] = :other
+  disk["toy/sounds.h"] = :file(io.read("spare/sounds.h"))
+  disk["toy/sounds.wav"] = :file(io.read("spare/sounds.wav"))
+  expect run_command("pack {sounds} -o {folder}") == CommandResult { stdout: printed }
+  expect whole_disk() == disk
+}
+
+test "no recording in a pack is overwritten, wherever it's listed" with scenarios {
+  extension = each("h", "wav")
+  output = "toy/sounds.{extension}"
+  (source, name) = each((output[..], "sounds"), ("/dev/stdin", "stdin"), ("link.wav", "link"))
+  sounds = each("{source} beep.wav", "chirp beep.wav {source}")
+  with_tool(() => {
+    write_file(output, tone_with_size(16))
+    write_file("/dev/stdin", tone_with_size(16))
+    file_details.make_symlink(
+      if extension == "h" { "toy/sounds.h" } else { "toy/sounds.wav" },
+      "link.wav",
+    )
+    expect_refused(
+      "pack {sounds} -o toy --fit 4",
+      refusal("{name}: the results would overwrite the recording"),
+    )
+  })
+}
+
+test "a pack may use a copy of its preview, another pipe, or a lone sound's files" with scenarios {
+  with_tool(() => {
+    for path in ["toy/sounds.wav", "toy/preview.wav"] { write_file(path, beep()) }
+    write_file("/dev/stdin", tone_with_size(16))
+    file_details.make_symlink("gone", "toy/pulses.bin")
+    expect_packed("beep.wav toy/preview.wav /dev/stdin")
+  })
+}
+
+test "whatever is in the folder, a pack changes just its two files, or nothing" with scenarios {
+  (at_header, at_preview) = (each(Occupant.all), each(Occupant.all))
+  folder = each("toy", "shortcut")
+  command = "pack beep.wav -o {folder}"
+  with_tool(() => {
+    write_file("toy/mine.wav", "precious")
+    file_details.make_symlink("toy", "shortcut")
+    at_header.put_at("toy/sounds.h", :packed)
+    at_preview.put_at("toy/sounds.wav", :packed)
+    if at_header is not :nothing | :file | :hard_link {
+      stderr = "buzzer: sounds.h is a link\n"
+      expect_refused(command, CommandResult { exit_code: 3, stderr })
+    } else if at_preview is :link_to_preview {
+      stderr = "buzzer: \"{folder}/sounds.wav\": the path or the operation is invalid\n"
+      expect_refused(command, CommandResult { exit_code: 3, stderr })
+    } else {
+      expect_packed("beep.wav", folder)
+    }
+  })
+}
+
+test "a pack takes turns with another, or with a lone sound" with scenarios {
+  other = each("pack", "file")
+  with_tool(() => {
+    scenarios.check_concurrent("pack beep.wav -o toy", "{other} beep.wav -o toy --volume 20")
+  })
+}
+
+test "a pack that's cut short never leaves part of a file, or another pack's preview"
+    with scenarios {
+  has_earlier_run = each(false, true)
+  with_tool(() => {
+    expect run_command("pack beep.wav -o spare").exit_code == 0
+    if has_earlier_run {
+      expect run_command("pack beep.wav -o toy --volume 20").exit_code == 0
+    }
+
+    (earlier, finished) = (packed_files("toy"), packed_files("spare"))
+    expect earlier.0 != finished.0 and earlier.1 != finished.1
+
+    exit_code = simulate(() => run_command("pack beep.wav -o toy")).exit_code
+    left = packed_files("toy")
+    expect left == earlier
+      or left == (earlier.0, none)
+      or left == (finished.0, none)
+      or left == finished
+    if exit_code == 0 { expect left == finished }
+    expect read_file_bytes("beep.wav") == beep()
+
+    expect run_command("pack beep.wav -o toy").exit_code == 0
+    scenarios.power_loss()
+    expect packed_files("toy") == finished
   })
 }

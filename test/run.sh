@@ -59,6 +59,25 @@ ln -s ../kept.wav toy/preview.wav
 [ ! -L toy/preview.wav ]
 cmp kept.wav copy.wav
 
+# The same goes for a pack's files, and a linked sounds.h waits for every refusal with 2.
+"$PROGRAM" pack chirp tone.wav -o toy > report
+refused 2 "sounds: $overwrite" pack chirp tone.wav toy/sounds.wav --fit 4
+cat toy/sounds.wav | refused 2 "stdin: $overwrite" pack tone.wav /dev/stdin
+for target in sounds.wav ../copy.wav ../gone /dev/null; do
+  ln -sf "$target" toy/sounds.h
+  refused 3 "sounds.h is a link" pack chirp
+  refused 3 "sounds.h is a link" pack tone.wav chirp
+  refused 2 "the sounds need at least 24,752 bytes" pack tone.wav chirp --fit 24751
+  cat toy/sounds.wav | refused 2 "stdin: $overwrite" pack tone.wav /dev/stdin
+done
+
+rm toy/sounds.h
+ln -sf ../kept.wav toy/sounds.wav
+refused 3 '"toy/sounds.wav": access is denied' pack tone.wav
+"$PROGRAM" pack chirp -o toy > report
+[ ! -L toy/sounds.wav ]
+cmp kept.wav copy.wav
+
 # Each call has its own length, and is the same every time.
 for call in moo:2.20 meow:1.10 chirp:0.98; do
   "$PROGRAM" "${call%:*}" -o first > report
