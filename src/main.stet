@@ -63,8 +63,15 @@ claim before save_alone(_, train, rate) {
   }
 }
 
-// Nothing is saved to a folder until the recording is known not to be one of its two files.
-claim before save(outputs, _, _) {
+// A pack is saved just as it was built.
+claim before save_pack(_, saved) {
+  any pack.build(_, _, _) returned built { built is some(same) and identical(same, saved) }
+}
+
+// Nothing is saved to a folder until no recording can be one of its two files.
+claim before save(outputs, _, _) { are_recordings_apart(outputs) }
+
+spec fn are_recordings_apart(outputs: Outputs) -> Bool {
   every io.read(recording, _) returned contents {
     is_known_apart(outputs.pulses_path(), recording, contents)
       and is_known_apart(outputs.preview_path(), recording, contents)
@@ -258,6 +265,8 @@ fn read_parts(sounds: [cli.File], folder: Path, limits: Limits, trim: Trim?) -> 
 
   var parts = List<Part>(), needed = 0, has_linked_pulses = false
   for sound in sounds {
+    invariant has_linked_pulses or are_recordings_apart(Outputs { folder, kind: :packed })
+
     (part, found_link) = read_part(sound, folder, trim)
     if found_link { has_linked_pulses = true }
     needed += part.length().bytes_at(lowest_rate)
