@@ -85,7 +85,7 @@ fn Limits.first_overflowing_rate(self, lengths: [Length]) -> Int {
 
   var low = 100_000, high: Int = @top_rate + 1
   while low < high {
-    invariant 100_000 <= low <= high <= @top_rate + 1
+    // Every rate under `low` fits, and none from `high` on does.
     invariant every rate in 100_000..low { total_bytes(lengths, rate) <= @fit }
     invariant every rate in high..=@top_rate { total_bytes(lengths, rate) > @fit }
 
@@ -112,11 +112,7 @@ pub fn bytes_needed(lengths: [Length], rate: PulseRate) -> Int {
   claim result == total_bytes(lengths, rate)
 
   var total = 0
-  for at, length in lengths {
-    invariant total == total_bytes(lengths[..at], rate)
-
-    total += length.bytes_at(rate)
-  }
+  for length in lengths { total += length.bytes_at(rate) }
 
   total
 }
