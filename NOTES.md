@@ -3,6 +3,9 @@
 ## Open questions
 - Is the dot that starts a file's name an extension? For now it isn't, so `.wav` is named `_wav`
   and not left with no name.
+- Should a pack have a limit on its number of sounds? From about 174,000, the gaps can make
+  sounds.wav larger than a WAV file can be, and the run panics before it saves anything. A command
+  line usually can't hold that many.
 
 ## Rules that must always hold
 1. Each modulator gives exactly the pulses and the score that it would give alone, in a plain loop.

@@ -87,7 +87,8 @@ The command runs these in their place:
 
 On four cores with AVX-512, five seconds of sound take about 20 ms and 6.5 MB, and ten minutes take
 2.5 s and 240 MB. Most of that time is the modulators', at about 13 cycles a pulse. With only AVX2,
-it takes twice as long.
+it takes twice as long. A pack that fills 16 MB takes about 1.5 s and 270 MB. Trimming takes about
+10 ns for each of the recording's samples.
 
 ## What's proved and what's tested
 src/model.stet says what a modulator does, and src/sound_model.stet what the levels and the preview
@@ -106,14 +107,20 @@ Proved, for every input:
   NOTES.md says what counts as unstable. A stable one can win while it hardly plays the sound.
 - The levels and the preview are exactly the plain code's. The search for the peak never skips a
   piece that has it: its bound on the gain is checked first, and if that fails, nothing is skipped.
-- Only the two files are saved. pulses.bin has the winner's pulses in the format above, and
-  preview.wav is their preview. A run takes the folder's lock, sees that pulses.bin isn't a link,
-  removes the old preview, saves the pulses and then saves the preview, and each step waits for the
-  last to succeed.
-- Nothing is saved until the system has said that the recording is neither of those files, and a
+- A pack's rate is from 100,000 to `--rate` and divides the clock. Its sounds' pulses take at most
+  `--fit`, and at no higher allowed rate would they. (*) That's for the sounds that are handed to
+  `pack.build`. That they're all of those you named is only tested.
+- Each packed sound has its own contest's exact scores and winning pulses, at the pack's rate and
+  the chosen volume, whatever the other sounds are. (*) Writing them into sounds.h and sounds.wav
+  is only tested.
+- Only a run's two files are saved. pulses.bin has the winner's pulses in the format above, and
+  preview.wav is their preview. A run takes the folder's lock, sees that pulses.bin (for a pack,
+  sounds.h) isn't a link, removes the old preview, saves the pulses and then saves the preview, and
+  each step waits for the last to succeed.
+- Nothing is saved until the system has said that each recording is neither of those files, and a
   piped one has been found to differ from both. Getting their sizes and bytes is only tested.
-- Opening a WAV file and reading its samples can't panic, and never give a sample that's infinite or
-  not a number.
+- Opening a WAV file, trimming it and reading its samples can't panic, and never give a sample
+  that's infinite or not a number.
 
 Where the proofs stop:
 - (*) The prover can't see into `parallel.work_through`, which hands the bank's jobs to the cores.
@@ -140,7 +147,11 @@ Only tested:
 - A recording is refused as silent just if all of its mixed samples round to zero.
 - A recording's samples are read correctly, and are the same in place as decoded. A streamed one's
   are the same as with its true size.
+- Trimming keeps just the samples described above, and gives the results of a recording of those.
+- sounds.h compiles, and it, sounds.wav and the printed lines match each sound played alone. The
+  names, and the bytes that a refused pack says it needs, are right.
 - The calls, the quality of the resampling, the preview's WAV format and the printed table.
 
 Checked on every run: no score is NaN, the hearing filter's weights are finite, every group of
-modulators has run every block, there's a score for each setting, and every level fits in 16 bits.
+modulators has run every block, there's a score for each setting, every level fits in 16 bits, and
+a pack that fits at the lowest rate gets a rate.
