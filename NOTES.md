@@ -1,11 +1,9 @@
 # Notes
 
 ## Open questions
-- Is the dot that starts a file's name an extension? For now it isn't, so `.wav` is named `_wav`
-  and not left with no name.
-- Should a pack have a limit on its number of sounds? From about 174,000, the gaps can make
-  sounds.wav larger than a WAV file can be, and the run panics before it saves anything. A command
-  line usually can't hold that many.
+- With `--each`, what should happen to a recording that's at one of the previews' names, as in
+  `pack toy/dog.wav -o toy --each`? The ticket has dog.wav replaced, but it can't be told from an
+  earlier preview. So rule 5 wins, and the pack is refused with 2, as it is for sounds.wav.
 
 ## Rules that must always hold
 1. Each modulator gives exactly the pulses and the score that it would give alone, in a plain loop.
@@ -15,12 +13,16 @@
 5. My recording is never overwritten, and a damaged one gets a message instead of a crash.
 6. A run that's refused for a recording, for a pack's names or size, or for a linked pulses.bin or
    sounds.h, creates, changes and removes nothing.
-7. After a run that exits with 0, its two files hold its results, and no other file has changed.
-   They're sounds.h and sounds.wav for a pack, and otherwise pulses.bin and preview.wav.
+7. After a run that exits with 0, its files hold its results, and no other file has changed. They're
+   sounds.h and sounds.wav for a pack, plus each of its sounds' NAME.wav with `--each`, and
+   otherwise pulses.bin and preview.wav.
 8. A pack never exceeds `--fit`, and no higher allowed rate would have fitted.
 9. Each packed sound has exactly the pulses, score and preview that it gets alone, with the same
    rate, volume and trim.
 10. A trimmed recording gives exactly the results of one that holds just the kept samples.
+11. Each NAME.wav is byte for byte the preview.wav that its sound gets alone, with the pack's rate,
+    volume and trim.
+12. `--each` changes nothing in sounds.h, sounds.wav or the other printed lines.
 
 ## Other rules
 - A modulator is unstable if, at the end of any frame of 32 pulses, the input to its comparator is
@@ -36,11 +38,12 @@
   floats, which is exact for a recording of integers.
 - A bad sample is refused even where trimming would have cut it off.
 - `moo`, `meow` and `chirp` accept `--trim`, and ignore it.
+- The dot that starts a file's name isn't an extension, so `.wav` is named `_wav`.
 - A streamed recording whose last sample is incomplete gets the message that it would with its true
   size: "its format is missing, or doesn't fit its samples".
 - A recording counts as piped if it comes from anything but an ordinary file.
 - A link that leads out of the folder isn't followed, so a recording isn't compared with what's
-  there. The runtime prints a line about that, above the run's own message. If it's the preview, or
-  the preview is a loop of links, the run exits with 3 as soon as it has read a recording.
-- Runs that save to one folder take turns. One that's cut short may leave pulses with no preview,
-  but never with another run's.
+  there. The runtime prints a line about that, above the run's own message. If it's one of the run's
+  previews, or one is a loop of links, the run exits with 3 as soon as it has read a recording.
+- Runs that save to one folder take turns. One that's cut short, or can't write a preview, may leave
+  pulses with previews missing, but never its pulses with an older version of one of its previews.
