@@ -65,8 +65,9 @@ header. `BUZZER_FLASH` is nothing unless your firmware defines it first, as `PRO
 
 What's said above about overwriting, pipes and links goes for these two files, in place of
 pulses.bin and preview.wav, and for every recording in the pack. Refusals with 2 come in this order:
-a bad option, a clock that no rate divides, a repeated name, the first recording at fault, and
-sounds that don't fit. The last says how many bytes they need at the lowest rate that's allowed.
+a bad option, more than 10,000 sounds, a clock that no rate divides, a repeated name, the first
+recording at fault, and sounds that don't fit. The last says how many bytes they need at the lowest
+rate that's allowed.
 
 ## The contest
 The contestants are simple thresholding and 47 noise shapers, which vary in order, strength and

@@ -258,6 +258,7 @@ fn read_part(sound: cli.File, folder: Path, trim: Trim?) -> (Part, Bool) {
 
 // Returns all of the sounds, which fit at the lowest rate, or else refuses the pack.
 fn read_parts(sounds: [cli.File], folder: Path, limits: Limits, trim: Trim?) -> List<Part> {
+  if sounds.size > pack.max_sounds { fail Failure.bad_input("too many sounds") }
   lowest_rate = limits.lowest_rate() else fail Failure.bad_input("no rate divides the clock")
   if pack.first_repeat(sounds.map(sound => pack.name_of(sound.text()))) is some(name) {
     fail Failure.bad_input("two sounds are named {name}")

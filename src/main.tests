@@ -446,6 +446,13 @@ test "a pack's refusals come in order, and change nothing" with scenarios {
   })
 }
 
+test "more than 10,000 sounds are refused, before the clock is checked" with scenarios {
+  (count, message) = each((10_000, "no rate divides the clock"), (10_001, "too many sounds"))
+  with_tool(() => {
+    expect_refused("pack{" moo".repeat(count)} -o toy --clock 999999937", refusal(message))
+  })
+}
+
 // The contents of sounds.h and sounds.wav.
 fn packed_files(folder: Str) -> (List<u8>?, List<u8>?) {
   (read_file_bytes("{folder}/sounds.h"), read_file_bytes("{folder}/sounds.wav"))

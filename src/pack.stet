@@ -7,6 +7,8 @@ import ./sound { Volume }
 import ./sound_model { levels_of }
 import ./wav
 
+pub const max_sounds = 10_000
+
 pub data Part { name: Text, recording: wav.Recording }
 pub data Packed { name: Text, results: Results }
 pub data Pack { rate: PulseRate, sounds: List<Packed> }
