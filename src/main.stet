@@ -23,7 +23,11 @@ data Options {
   trim: Trim?,  // cut off a recording's ends that are under this percentage of its peak
   fit: Fit?,  // for pack, the most bytes that the pulses may take
   clock: ClockRate?,  // for pack, the chip's clock, which the rate has to divide
-} where source is :pack(_) or (fit is none and clock is none), "--fit and --clock are only for pack"
+  each: Bool,  // for pack, also save each sound's preview as NAME.wav
+}
+  where source is :pack(_) or (fit is none and clock is none),
+    "--fit and --clock are only for pack",
+    source is :pack(_) or not each, "--each is only for pack"
 
 type Source =
   | moo                  // synthesize a cow
@@ -42,8 +46,12 @@ Options is cli.Cli {
   clock as "--clock HZ"
 }
 
-// A run saves two files to its folder: the pulses and their preview.
-type Outputs { folder: Path, kind: Kind }
+// A run saves two files to its folder: the pulses and their preview. With `--each`, it also saves
+// the own preview of each sound in `names`.
+type Outputs { folder: Path, kind: Kind, names: List<Text> = [] }
+
+// These sounds' own previews would replace sounds.wav, or the preview of a pulses.bin.
+const taken_names: List<Text> = ["sounds", "preview"]
 
 table Kind | pulses_name: Str {
   alone    | "pulses.bin"
@@ -68,13 +76,16 @@ claim before save_pack(_, saved) {
   any pack.build(_, _, _) returned built { built is some(same) and identical(same, saved) }
 }
 
-// Nothing is saved to a folder until no recording can be one of its two files.
-claim before save(outputs, _, _) { are_recordings_apart(outputs) }
+// Nothing is saved to a folder until no recording can be one of the run's files.
+claim before save(outputs, _, _, _) { are_recordings_apart(outputs) }
 
 spec fn are_recordings_apart(outputs: Outputs) -> Bool {
   every io.read(recording, _) returned contents {
     is_known_apart(outputs.pulses_path(), recording, contents)
       and is_known_apart(outputs.preview_path(), recording, contents)
+      and every name in outputs.names {
+        is_known_apart(outputs.own_path(name), recording, contents)
+      }
   }
 }
 
@@ -98,6 +109,12 @@ fn Outputs.preview_path(self) -> Path {
     :alone => "{@folder}/preview.wav"
     :packed => "{@folder}/sounds.wav"
   }
+}
+
+fn Outputs.own_path(self, name: Str) -> Path { "{@folder}/{name}.wav" }
+
+fn Outputs.paths(self) -> List<Path> {
+  [@pulses_path(), @preview_path()] + @names.map(name => @own_path(name))
 }
 
 // With the slash, the folder itself is locked.
@@ -131,7 +148,7 @@ fn read_recording(path: Path, outputs: Outputs, trim: Trim?) -> (wav.Recording, 
     false
   }
 
-  for output in [outputs.pulses_path(), outputs.preview_path()] {
+  for output in outputs.paths() {
     is_output = holds_recording(output, path, contents) catch e {
       // A link may lead where we can't look.
       if has_linked_pulses { continue }
@@ -175,12 +192,14 @@ fn read_alone(path: Path, folder: Path, rate: PulseRate, trim: Trim?) -> wav.Rec
   recording
 }
 
-// A preview always belongs to the pulses beside it. So runs take turns, and remove an old preview
-// first, in case they're cut short.
-fn save(outputs: Outputs, pulse_file: [u8], preview_file: [u8]) {
+// A preview always belongs to the pulses beside it. So runs take turns, and remove the previews
+// that they replace first, in case they're cut short.
+fn save(outputs: Outputs, pulse_file: [u8], preview_file: [u8], own_files: [List<u8>]) {
+  require own_files.size == outputs.names.size
   claim never uses files except [io.make_folders, io.lock, io.stat_no_follow, io.remove, io.save]
   claim before io.remove(path, _) {
-    path == outputs.preview_path() and io.lock(outputs.lock_path()) returned _
+    (path == outputs.preview_path() or any name in outputs.names { path == outputs.own_path(name) })
+      and io.lock(outputs.lock_path()) returned _
   }
 
   // A save would follow a link to some other file. So once it's this run's turn, the pulses' file
@@ -193,58 +212,74 @@ fn save(outputs: Outputs, pulse_file: [u8], preview_file: [u8]) {
     }
   }
 
-  claim before io.save(path, contents, _) {
+  claim before io.save(_, _, _) {
     io.remove(outputs.preview_path()) returned _
-      and ((path == outputs.pulses_path() and contents == pulse_file)
-        or (path == outputs.preview_path()
-          and contents == preview_file
-          and io.save(outputs.pulses_path()) returned _))
+      and every name in outputs.names { io.remove(outputs.own_path(name)) returned _ }
+  }
+
+  claim before io.save(path, contents, _) {
+    (path == outputs.pulses_path() and contents == pulse_file)
+      or (io.save(outputs.pulses_path()) returned _
+        and ((path == outputs.preview_path() and contents == preview_file)
+          or any at, name in outputs.names {
+            path == outputs.own_path(name) and contents == own_files[at]
+          }))
   }
 
   claim if succeeds {
-    io.save(outputs.pulses_path()) returned _ and io.save(outputs.preview_path()) returned _
+    io.save(outputs.pulses_path()) returned _
+      and io.save(outputs.preview_path()) returned _
+      and every name in outputs.names { io.save(outputs.own_path(name)) returned _ }
   }
 
   io.make_folders(outputs.folder)
   _lock = io.lock(outputs.lock_path())
   if is_link(outputs.pulses_path()) { fail Failure.linked_pulses(outputs.kind) }
+
+  // The last removal syncs the folder, for all of them.
+  for name in outputs.names { io.remove(outputs.own_path(name), durable: false) }
   io.remove(outputs.preview_path())
+
   io.save(outputs.pulses_path(), pulse_file)
   io.save(outputs.preview_path(), preview_file)
+  for at, name in outputs.names { io.save(outputs.own_path(name), own_files[at]) }
 }
 
 fn save_alone(folder: Path, train: [u32], rate: PulseRate) {
   claim if succeeds { save returned _ }
-  claim before save(outputs, pulse_file, preview_file) {
+  claim before save(outputs, pulse_file, preview_file, _) {
     outputs == Outputs { folder, kind: :alone }
       and pulse_file == pulses.encode(train, rate)
       and preview_file == preview.encode(train, rate)
   }
 
   preview_file = preview.encode(train, rate)
-  save(Outputs { folder, kind: :alone }, pulses.encode(train, rate), preview_file)
+  save(Outputs { folder, kind: :alone }, pulses.encode(train, rate), preview_file, [])
 }
 
-fn save_pack(folder: Path, built: Pack) {
+fn save_pack(outputs: Outputs, built: Pack) {
   claim if succeeds { save returned _ }
-  claim before save(outputs, pulse_file, preview_file) {
-    outputs == Outputs { folder, kind: :packed }
+  claim before save(saved_to, pulse_file, preview_file, _) {
+    saved_to == outputs
       and pulse_file == pack_files.c_header(built).bytes
       and preview_file == pack_files.previews(built)
   }
 
   preview_file = pack_files.previews(built)
-  save(Outputs { folder, kind: :packed }, pack_files.c_header(built), preview_file)
+  own_files = List.filled_by(
+    outputs.names.size,
+    at => preview.encode(built.sounds[at].results.winning_pulses, built.rate),
+  )
+  save(outputs, pack_files.c_header(built), preview_file, own_files)
 }
 
 // Also returns whether sounds.h was found to be a link, as `read_recording` does.
-fn read_part(sound: cli.File, folder: Path, trim: Trim?) -> (Part, Bool) {
+fn read_part(sound: cli.File, outputs: Outputs, trim: Trim?) -> (Part, Bool) {
   name = pack.name_of(sound.text())
   if Call.from_name(sound.text()) is some(call) {
     return (Part { name, recording: :decoded(call.sound()) }, false)
   }
 
-  outputs = Outputs { folder, kind: :packed }
   (recording, has_linked_pulses) = read_recording(
     sound.path(),
     outputs,
@@ -257,18 +292,22 @@ fn read_part(sound: cli.File, folder: Path, trim: Trim?) -> (Part, Bool) {
 }
 
 // Returns all of the sounds, which fit at the lowest rate, or else refuses the pack.
-fn read_parts(sounds: [cli.File], folder: Path, limits: Limits, trim: Trim?) -> List<Part> {
+fn read_parts(sounds: [cli.File], outputs: Outputs, limits: Limits, trim: Trim?) -> List<Part> {
   if sounds.size > pack.max_sounds { fail Failure.bad_input("too many sounds") }
   lowest_rate = limits.lowest_rate() else fail Failure.bad_input("no rate divides the clock")
   if pack.first_repeat(sounds.map(sound => pack.name_of(sound.text()))) is some(name) {
     fail Failure.bad_input("two sounds are named {name}")
   }
 
+  if outputs.names.first_where(name => taken_names.has(name)) is some(name) {
+    fail Failure.bad_input("the name {name} is taken")
+  }
+
   var parts = List<Part>(), needed = 0, has_linked_pulses = false
   for sound in sounds {
-    invariant has_linked_pulses or are_recordings_apart(Outputs { folder, kind: :packed })
+    invariant has_linked_pulses or are_recordings_apart(outputs)
 
-    (part, found_link) = read_part(sound, folder, trim)
+    (part, found_link) = read_part(sound, outputs, trim)
     if found_link { has_linked_pulses = true }
     needed += part.length().bytes_at(lowest_rate)
 
@@ -291,10 +330,20 @@ fn run_pack(sounds: [cli.File], folder: Path, options: Options) {
     clock: options.clock,
   }
 
-  parts = read_parts(sounds, folder, limits, options.trim)
+  names: List<Text> = if options.each {
+    sounds.map(sound => pack.name_of(sound.text()))
+  } else {
+    []
+  }
+
+  outputs = Outputs { folder, kind: :packed, names }
+  parts = read_parts(sounds, outputs, limits, options.trim)
   built = pack.build(parts, limits, options.volume) else panic("they fit at the lowest rate")
-  save_pack(folder, built)
-  io.with_stdout(print => print(report.pack_text(built, limits.fit)))
+  save_pack(outputs, built)
+  io.with_stdout(print => {
+    print(report.pack_text(built, limits.fit))
+    if options.each { print(report.previews_text(names)) }
+  })
 }
 
 fn run(options: Options) {

@@ -552,3 +552,91 @@ test "a pack that's cut short never leaves part of a file, or another pack's pre
     expect packed_files("toy") == finished
   })
 }
+
+// Each sound's own preview
+
+// The run has to print and save just what it does without --each into a new folder, with one more
+// line, and the preview that each recording gets alone. `sounds` has their paths and names.
+fn expect_each_saved(sounds: [(Str, Str)], flags: Str = "", folder: Str = "toy") {
+  command = "pack {sounds.map(((path, _)) => path).join(" ")} {flags}"
+  printed = run_command("{command} -o spare").stdout
+  var saved = Map<Text, DiskEntry>()
+  for file in ["sounds.h", "sounds.wav"] { saved[file] = :file(io.read("spare/{file}")) }
+  for (path, name) in sounds {
+    expect run_command("file {path} {flags} -o spare").exit_code == 0
+    saved["{name}.wav"] = :file(io.read("spare/preview.wav"))
+  }
+
+  var disk = whole_disk()
+  disk["toy"] = :other
+  for file, entry in saved { disk["toy/{file}"] = entry }
+  stdout = "{printed}Previews: {saved.keys()[2..].join(", ")}\n"
+  expect run_command("{command} -o {folder} --each") == CommandResult { stdout }
+  expect whole_disk() == disk
+}
+
+test "--each adds the preview that each sound gets alone, and one line" with scenarios {
+  flags = each("", "--rate 100000 --volume 31 --trim 10")
+  with_tool(() => {
+    write_file("takes/Peep - 2.wav", recording_of(peep()))
+    write_file(".wav", tone_with_size(16))
+    expect_each_saved(
+      [("'takes/Peep - 2.wav'", "peep_2"), ("beep.wav", "beep"), (".wav", "_wav")],
+      flags,
+    )
+  })
+}
+
+test "a pack replaces only its own sounds' previews, and only with --each" with scenarios {
+  with_tool(() => {
+    write_file("tone.wav", tone_with_size(16))
+    expect run_command("file beep.wav -o toy").exit_code == 0
+    expect_each_saved([("beep.wav", "beep"), ("tone.wav", "tone")])
+    expect_each_saved([("tone.wav", "tone")], "--volume 20")
+    expect_packed("beep.wav toy/tone.wav --volume 70")
+  })
+}
+
+test "--each is only for pack" with scenarios {
+  command = each("moo", "meow", "chirp", "file beep.wav")
+  with_tool(() => {
+    result = run_command("{command} -o toy --each")
+    expect result.exit_code == 2 and result.stdout == ""
+    expect result.stderr.contains("--each is only for pack") and not io.exists("toy")
+  })
+}
+
+test "two names are taken with --each, which is said just after a repeat" with scenarios {
+  with_tool(() => {
+    for path in ["takes/Sounds.wav", "preview.wav"] { write_file(path, tone_with_size(16)) }
+    for (arguments, message) in [
+      ("preview.wav --clock 999999937", "no rate divides the clock"),
+      ("preview.wav moo moo", "two sounds are named moo"),
+      ("chirp takes/Sounds.wav", "the name sounds is taken"),
+      ("x takes/Sounds.wav preview.wav", "the name sounds is taken"),
+      ("x preview.wav takes/Sounds.wav", "the name preview is taken"),
+    ] {
+      expect_refused("pack {arguments} -o toy --each --fit 4", refusal(message))
+    }
+
+    expect_packed("takes/Sounds.wav preview.wav")
+  })
+}
+
+test "a recording isn't replaced by its own preview" with scenarios {
+  with_tool(() => {
+    expect_refused(
+      "pack beep.wav -o . --each",
+      refusal("beep: the results would overwrite the recording"),
+    )
+  })
+}
+
+test "a preview that can't be written ends the run with 3" with scenarios {
+  with_tool(() => {
+    expect run_command("pack beep.wav -o toy --volume 20").exit_code == 0
+    write_file("toy/beep.wav/mine", "precious")
+    stderr = "buzzer: \"toy/beep.wav\": the folder isn't empty\n"
+    expect_refused("pack beep.wav -o toy --each", CommandResult { exit_code: 3, stderr })
+  })
+}

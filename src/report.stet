@@ -42,6 +42,11 @@ pub fn pack_text(pack: Pack, fit: Fit) -> Text {
   lines
 }
 
+pub fn previews_text(names: [Text]) -> Text {
+  files = names.map(name => "{name}.wav")
+  "Previews: {files.join(", ")}\n"
+}
+
 fn error_text(score: Score, pulse_count: Size, rate: PulseRate) -> Text {
   if is_unstable(score) {
     "unstable"
