@@ -640,3 +640,87 @@ test "a preview that can't be written ends the run with 3" with scenarios {
     expect_refused("pack beep.wav -o toy --each", CommandResult { exit_code: 3, stderr })
   })
 }
+
+test "no recording is replaced by any sound's preview, wherever it's listed" with scenarios {
+  (source, name) = each(
+    ("toy/dog.wav", "dog"),
+    ("link.wav", "link"),
+    ("hard.wav", "hard"),
+    ("/dev/stdin", "stdin"),
+  )
+  owner = if name == "dog" { "" } else { "dog.wav" }
+  sounds =
+    each("{source} {owner} x", "chirp beep.wav {source} x {owner}", "beep.wav {owner} {source}")
+  with_tool(() => {
+    for path in ["dog.wav", "toy/dog.wav", "/dev/stdin"] { write_file(path, tone_with_size(16)) }
+    file_details.make_symlink("toy/dog.wav", "link.wav")
+    file_details.make_hard_link("toy/dog.wav", "hard.wav")
+    expect_refused(
+      "pack {sounds} -o toy --each --fit 4",
+      refusal("{name}: the results would overwrite the recording"),
+    )
+  })
+}
+
+test "with --each, a pack may use a copy of a preview, or another file in its folder"
+    with scenarios {
+  with_tool(() => {
+    for path in ["toy/beep.wav", "toy/Big Dog.wav"] { write_file(path, beep()) }
+    expect_each_saved([("'toy/Big Dog.wav'", "big_dog"), ("beep.wav", "beep")])
+  })
+}
+
+test "whatever is at a preview's name, --each changes just the pack's files, or nothing"
+    with scenarios {
+  (at_header, at_own) = (each(Occupant.file, Occupant.link_to_file), each(Occupant.all))
+  folder = each("toy", "shortcut")
+  with_tool(() => {
+    for path in ["toy/mine.wav", "toy/sounds.wav"] { write_file(path, "precious") }
+    write_file("tone.wav", tone_with_size(16))
+    file_details.make_symlink("toy", "shortcut")
+    at_header.put_at("toy/sounds.h", :packed)
+    at_own.put_at("toy/tone.wav", :packed)
+    if at_header is :file {
+      expect_each_saved([("beep.wav", "beep"), ("tone.wav", "tone")], folder: folder)
+    } else {
+      expect_refused("pack beep.wav tone.wav -o {folder} --each", CommandResult {
+        exit_code: 3,
+        stderr: "buzzer: sounds.h is a link\n",
+      })
+    }
+  })
+}
+
+test "packs with --each take turns" with scenarios {
+  with_tool(() => {
+    command = "pack beep.wav -o toy --each"
+    scenarios.check_concurrent(command, "{command} --volume 20")
+  })
+}
+
+// The contents of sounds.h, and then of the previews.
+fn each_files(folder: Str) -> List<List<u8>?> {
+  ["sounds.h", "sounds.wav", "beep.wav", "tone.wav"].map(name => read_file_bytes("{folder}/{name}"))
+}
+
+test "with --each, a pack that's cut short never mixes its files with another's" with scenarios {
+  command = "pack beep.wav tone.wav --each"
+  with_tool(() => {
+    write_file("tone.wav", tone_with_size(16))
+    expect run_command("{command} -o spare").exit_code == 0
+    expect run_command("{command} -o toy --volume 20").exit_code == 0
+    (earlier, finished) = (each_files("toy"), each_files("spare"))
+    for at, file in finished { expect file is not none and file != earlier[at] }
+
+    exit_code = simulate(() => run_command("{command} -o toy")).exit_code
+    left = each_files("toy")
+    whole = if left[0] == earlier[0] { earlier } else { finished }
+    expect left[0] == whole[0]
+    for at, file in left { expect file is none or file == whole[at] }
+    if exit_code == 0 { expect left == finished }
+
+    expect run_command("{command} -o toy").exit_code == 0
+    scenarios.power_loss()
+    expect each_files("toy") == finished
+  })
+}

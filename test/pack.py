@@ -14,6 +14,11 @@ def record(path, samples, rate, width=2):
         out.writeframes(samples)
 
 
+def contents(path):
+    with open(path, "rb") as saved:
+        return saved.read()
+
+
 def samples_of(path):
     with wave.open(path) as saved:
         assert saved.getparams()[:3] == (1, 2, 48_000)
@@ -39,12 +44,18 @@ def check(sounds, limits, rate, printed=None, shared=()):
     assert printed in (None, result.stdout), result.stdout
     assert sorted(os.listdir("toy")) == ["sounds.h", "sounds.wav"]
 
+    each = run("pack", *sounds, "-o", "each", *limits, *shared, "--each")
+    files = ", ".join(f"{name}.wav" for name in sounds.values())
+    assert (each.returncode, each.stdout) == (0, f"{result.stdout}Previews: {files}\n"), each
+    for file in "sounds.h", "sounds.wav":
+        assert contents(f"each/{file}") == contents(f"toy/{file}")
+
     trains, previews, lines = [], [], []
     for sound, name in sounds.items():
         source = [sound] if sound == name else ["file", sound]
         alone = run(*source, "-o", "alone", "--rate", rate, *shared)
-        with open("alone/pulses.bin", "rb") as saved:
-            trains.append(saved.read()[12:])
+        trains.append(contents("alone/pulses.bin")[12:])
+        assert contents(f"each/{name}.wav") == contents("alone/preview.wav")
         previews.append(samples_of("alone/preview.wav"))
         _, error, _, winner = alone.stdout.splitlines()[1].split(maxsplit=3)
         lines.append(f"{name}: {len(trains[-1]):,} bytes, {error} dB, {winner}")
@@ -80,6 +91,16 @@ meow: 34,660 bytes, -32.3 dB, order 2, strength 2.0, notch at 6500 Hz
 Rate: 252,048 pulses a second
 Flash: 65,536 of 65,536 bytes
 """, shared=["--trim", 20, "--volume", 70])
+
+# The previews that these packs left are recordings like any other.
+check(calls("meow"), [], 384_000)
+check(calls("chirp"), ["--rate", 250_000], 250_000)
+assert run("pack", "each/chirp.wav", "each/meow.wav", "-o", "again").stdout == """\
+chirp: 47,048 bytes, -47.6 dB, order 3, strength 1.3, notch at 8000 Hz
+meow: 52,800 bytes, -46.3 dB, order 3, strength 1.3, notch at 9500 Hz
+Rate: 384,000 pulses a second
+Flash: 99,848 of 16,777,216 bytes
+"""
 
 os.mkdir("takes")
 bark = {10: 3967, 100: 4096, 102: 20_480, 104: -16_446, 106: 16_384, 168: 3967}

@@ -78,6 +78,23 @@ refused 3 '"toy/sounds.wav": access is denied' pack tone.wav
 [ ! -L toy/sounds.wav ]
 cmp kept.wav copy.wav
 
+# With --each, that goes for each sound's own preview too.
+"$PROGRAM" pack chirp tone.wav -o toy --each > report
+refused 2 "tone: $overwrite" pack chirp toy/tone.wav --each
+refused 2 "stdin: $overwrite" pack tone.wav /dev/stdin chirp --each < toy/chirp.wav
+cat toy/chirp.wav | refused 2 "stdin: $overwrite" pack tone.wav /dev/stdin chirp --each
+ln -sf chirp.wav toy/chirp.wav
+refused 3 '"toy/chirp.wav": the path or the operation is invalid' pack tone.wav chirp --each
+ln -sf ../kept.wav toy/chirp.wav
+refused 3 '"toy/chirp.wav": access is denied' pack tone.wav chirp --each
+"$PROGRAM" pack chirp -o toy --each > report
+[ ! -L toy/chirp.wav ]
+cmp kept.wav copy.wav
+
+# Without it, there's no such preview to read back.
+"$PROGRAM" pack meow -o toy > report
+refused 2 'meow: "toy/meow.wav": no such file or folder' pack toy/meow.wav
+
 # Each call has its own length, and is the same every time.
 for call in moo:2.20 meow:1.10 chirp:0.98; do
   "$PROGRAM" "${call%:*}" -o first > report
