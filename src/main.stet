@@ -85,7 +85,15 @@ spec fn are_recordings_apart(outputs: Outputs) -> Bool {
       and is_known_apart(outputs.preview_path(), recording, contents)
       and every name in outputs.names {
         is_known_apart(outputs.own_path(name), recording, contents)
+          or is_other_file(outputs.own_path(name), recording)
       }
+  }
+}
+
+// The recording is an ordinary file, and the output was seen to be another one, or none.
+spec fn is_other_file(output: Path, recording: Path) -> Bool {
+  any file_id(path) returned some(id) {
+    path == recording and any file_id(other) returned found { other == output and found != id }
   }
 }
 
@@ -124,6 +132,15 @@ fn Outputs.lock_path(self) -> Path { "{@folder}/" }
 fn file_size(path: Path) -> Int? {
   stat = try io.stat(path)
   if stat.kind is :file { stat.size } else { none }
+}
+
+// A device and an inode, which are the same whatever name a file is reached by.
+type FileId = (Int, Int)
+
+// Returns none for anything but an ordinary file.
+fn file_id(path: Path) -> FileId? {
+  stat = try io.stat(path)
+  if stat.kind is :file { (stat.device, stat.inode) } else { none }
 }
 
 // This avoids `io.read`, since the claim above takes whatever that reads for a recording.
@@ -273,19 +290,54 @@ fn save_pack(outputs: Outputs, built: Pack) {
   save(outputs, pack_files.c_header(built), preview_file, own_files)
 }
 
+// The files that the own previews would replace.
+fn Outputs.own_ids(self, has_linked_pulses: Bool) -> Set<FileId> {
+  var ids = Set<FileId>()
+  for name in @names {
+    found = file_id(@own_path(name)) catch e {
+      if has_linked_pulses { continue }
+      fail e
+    }
+
+    if found is some(id) { ids.add(id) }
+  }
+
+  ids
+}
+
 // Also returns whether sounds.h was found to be a link, as `read_recording` does.
-fn read_part(sound: cli.File, outputs: Outputs, trim: Trim?) -> (Part, Bool) {
+//
+// Comparing every recording with every preview would take minutes in a large pack. So that's only
+// done for a pipe, or a file that may be among `own_ids`, which are then brought up to date.
+fn read_part(
+  sound: cli.File,
+  outputs: Outputs,
+  edit own_ids: Set<FileId>?,
+  trim: Trim?,
+) -> (Part, Bool) {
   name = pack.name_of(sound.text())
   if Call.from_name(sound.text()) is some(call) {
     return (Part { name, recording: :decoded(call.sound()) }, false)
   }
 
+  // If the recording can't be looked at, reading it will say why.
+  is_ruled_out = own_ids is some(ids)
+    and (file_id(sound.path()) catch _ { none }) is some(id)
+    and not ids.has(id)
   (recording, has_linked_pulses) = read_recording(
     sound.path(),
-    outputs,
+    if is_ruled_out {
+      Outputs { folder: outputs.folder, kind: outputs.kind, names: [name] }
+    } else {
+      outputs
+    },
     trim,
   ) catch Failure(:bad_input(message)) {
     fail Failure.bad_input("{name}: {message}")
+  }
+
+  if not is_ruled_out and not outputs.names.is_empty() {
+    own_ids = outputs.own_ids(has_linked_pulses)
   }
 
   (Part { name, recording }, has_linked_pulses)
@@ -304,10 +356,11 @@ fn read_parts(sounds: [cli.File], outputs: Outputs, limits: Limits, trim: Trim?)
   }
 
   var parts = List<Part>(), needed = 0, has_linked_pulses = false
+  var own_ids: Set<FileId>? = none
   for sound in sounds {
     invariant has_linked_pulses or are_recordings_apart(outputs)
 
-    (part, found_link) = read_part(sound, outputs, trim)
+    (part, found_link) = read_part(sound, outputs, edit own_ids, trim)
     if found_link { has_linked_pulses = true }
     needed += part.length().bytes_at(lowest_rate)
 

@@ -132,3 +132,18 @@ totals = ["Rate: 958,698 pulses a second", "Flash: 16,777,216 of 16,777,216 byte
 assert result.stdout.splitlines()[1:] == totals, result
 with open("toy/sounds.h") as saved:
     assert saved.read().count("0x") == 16_777_216
+
+# The most sounds that a pack may have get their previews, and each is still guarded.
+many = [f"takes/{number}.wav" for number in range(10_000)]
+for number, path in enumerate(many):
+    record(path, struct.pack("<2h", number, -10_000), 48_000)
+result = run("pack", *many, "-o", "many", "--each")
+assert result.returncode == 0 and len(os.listdir("many")) == 10_002, result.stderr
+run("file", many[-1], "-o", "alone")
+assert contents("many/9999.wav") == contents("alone/preview.wav")
+
+os.remove(many[-1])
+os.link("many/5000.wav", many[-1])
+result = run("pack", *many, "-o", "many", "--each")
+assert result.stderr == "buzzer: 9999: the results would overwrite the recording\n", result.stderr
+assert run("pack", *many, "moo", "-o", "many").stderr == "buzzer: too many sounds\n"

@@ -83,6 +83,14 @@ cmp kept.wav copy.wav
 refused 2 "tone: $overwrite" pack chirp toy/tone.wav --each
 refused 2 "stdin: $overwrite" pack tone.wav /dev/stdin chirp --each < toy/chirp.wav
 cat toy/chirp.wav | refused 2 "stdin: $overwrite" pack tone.wav /dev/stdin chirp --each
+
+# It's noticed even if it appears while the pack waits for an earlier sound.
+ln -s toy/meow.wav late.wav
+timeout 60 sh -c 'exec > pipe; cp copy.wav toy/meow.wav; cat tone.wav' &
+"$PROGRAM" pack tone.wav pipe late.wav meow -o toy --each 2> message && exit 1
+[ "$(cat message)" = "buzzer: late: $overwrite" ]
+rm toy/meow.wav
+
 ln -sf chirp.wav toy/chirp.wav
 refused 3 '"toy/chirp.wav": the path or the operation is invalid' pack tone.wav chirp --each
 ln -sf ../kept.wav toy/chirp.wav
