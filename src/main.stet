@@ -64,6 +64,7 @@ type Failure = bad_input(Text) | linked_pulses(Kind)
 // Only `save` writes files. A lone sound's are its winner's pulses, at the rate of its contest.
 claim never uses files except [files.read, save]
 claim never uses save except [save_alone, save_pack]
+claim never uses save_pack except [run_pack]
 
 claim before save_alone(_, train, rate) {
   any contest.hold_on(_, contest_rate, _) returned results {
@@ -84,8 +85,9 @@ spec fn are_recordings_apart(outputs: Outputs) -> Bool {
     is_known_apart(outputs.pulses_path(), recording, contents)
       and is_known_apart(outputs.preview_path(), recording, contents)
       and every name in outputs.names {
-        is_known_apart(outputs.own_path(name), recording, contents)
-          or is_other_file(outputs.own_path(name), recording)
+        if outputs.own_path(name) returns output {
+          is_known_apart(output, recording, contents) or is_other_file(output, recording)
+        }
       }
   }
 }
@@ -105,6 +107,17 @@ spec fn is_known_apart(output: Path, recording: Path, contents: [u8]) -> Bool {
       or (any read_output(path) returned saved { path == output and saved != contents }))
 }
 
+// Each own preview has been looked at, and any file that was there is among these.
+spec fn has_own_ids(ids: Set<FileId>, outputs: Outputs) -> Bool {
+  every name in outputs.names { has_id_of(ids, outputs.own_path(name)) }
+}
+
+spec fn has_id_of(ids: Set<FileId>, output: Path) -> Bool {
+  any file_id(path) returned found {
+    path == output and if found is some(id) { ids.has(id) }
+  }
+}
+
 fn Outputs.pulses_path(self) -> Path {
   match @kind {
     :alone => "{@folder}/pulses.bin"
@@ -122,6 +135,11 @@ fn Outputs.preview_path(self) -> Path {
 fn Outputs.own_path(self, name: Str) -> Path { "{@folder}/{name}.wav" }
 
 fn Outputs.paths(self) -> List<Path> {
+  claim result.size == 2 + @names.size
+    and result[0] == @pulses_path()
+    and result[1] == @preview_path()
+  claim every at, name in @names { result[2 + at] == @own_path(name) }
+
   [@pulses_path(), @preview_path()] + @names.map(name => @own_path(name))
 }
 
@@ -156,17 +174,26 @@ fn holds_recording(output: Path, recording: Path, contents: [u8]) -> Bool {
 
 fn is_link(path: Path) -> Bool { io.stat_no_follow(path)?.kind == :link }
 
-// Also returns whether the pulses' file is a link. If so, the recording may not have been compared
-// with the outputs, and the caller has to refuse the run, once its other refusals have had their
-// turn.
-fn read_recording(path: Path, outputs: Outputs, trim: Trim?) -> (wav.Recording, Bool) {
-  contents = io.read(path) catch e { fail Failure.bad_input("{e}") }
+// Refuses a recording that the run would overwrite, and returns whether the pulses' file is a link.
+fn check_apart(outputs: Outputs, recording: Path, contents: [u8]) -> Bool {
+  claim if succeeds and not result {
+    is_known_apart(outputs.pulses_path(), recording, contents)
+      and is_known_apart(outputs.preview_path(), recording, contents)
+      and every name in outputs.names {
+        is_known_apart(outputs.own_path(name), recording, contents)
+      }
+  }
+
   has_linked_pulses = is_link(outputs.pulses_path()) catch io.Error { reason: :not_folder, .. } {
     false
   }
 
-  for output in outputs.paths() {
-    is_output = holds_recording(output, path, contents) catch e {
+  paths = outputs.paths()
+  for done, output in paths {
+    invariant has_linked_pulses
+      or every at in 0..done { is_known_apart(paths[at], recording, contents) }
+
+    is_output = holds_recording(output, recording, contents) catch e {
       // A link may lead where we can't look.
       if has_linked_pulses { continue }
       fail e
@@ -177,6 +204,15 @@ fn read_recording(path: Path, outputs: Outputs, trim: Trim?) -> (wav.Recording, 
     }
   }
 
+  has_linked_pulses
+}
+
+// Also returns whether the pulses' file is a link. If so, the recording may not have been compared
+// with the outputs, and the caller has to refuse the run, once its other refusals have had their
+// turn.
+fn read_recording(path: Path, outputs: Outputs, trim: Trim?) -> (wav.Recording, Bool) {
+  contents = io.read(path) catch e { fail Failure.bad_input("{e}") }
+  has_linked_pulses = check_apart(outputs, path, contents)
   recording = open_recording(contents, trim) catch wav.Problem(problem) {
     fail Failure.bad_input("can't use the recording: {problem.message}")
   }
@@ -276,10 +312,13 @@ fn save_alone(folder: Path, train: [u32], rate: PulseRate) {
 
 fn save_pack(outputs: Outputs, built: Pack) {
   claim if succeeds { save returned _ }
-  claim before save(saved_to, pulse_file, preview_file, _) {
+  claim before save(saved_to, pulse_file, preview_file, own_files) {
     saved_to == outputs
       and pulse_file == pack_files.c_header(built).bytes
       and preview_file == pack_files.previews(built)
+      and every at, file in own_files {
+        file == preview.encode(built.sounds[at].results.winning_pulses, built.rate)
+      }
   }
 
   preview_file = pack_files.previews(built)
@@ -292,8 +331,12 @@ fn save_pack(outputs: Outputs, built: Pack) {
 
 // The files that the own previews would replace.
 fn Outputs.own_ids(self, has_linked_pulses: Bool) -> Set<FileId> {
+  claim if succeeds and not has_linked_pulses { has_own_ids(result, self) }
+
   var ids = Set<FileId>()
-  for name in @names {
+  for done, name in @names {
+    invariant has_linked_pulses or every at in 0..done { has_id_of(ids, @own_path(@names[at])) }
+
     found = file_id(@own_path(name)) catch e {
       if has_linked_pulses { continue }
       fail e
@@ -357,8 +400,12 @@ fn read_parts(sounds: [cli.File], outputs: Outputs, limits: Limits, trim: Trim?)
 
   var parts = List<Part>(), needed = 0, has_linked_pulses = false
   var own_ids: Set<FileId>? = none
-  for sound in sounds {
+  for done, sound in sounds {
+    invariant needed > limits.fit
+      or (parts.size == done
+        and every at, part in parts { part.name == pack.name_of(sounds[at].text()) })
     invariant has_linked_pulses or are_recordings_apart(outputs)
+    invariant has_linked_pulses or if own_ids is some(ids) { has_own_ids(ids, outputs) }
 
     (part, found_link) = read_part(sound, outputs, edit own_ids, trim)
     if found_link { has_linked_pulses = true }
@@ -377,6 +424,25 @@ fn read_parts(sounds: [cli.File], outputs: Outputs, limits: Limits, trim: Trim?)
 }
 
 fn run_pack(sounds: [cli.File], folder: Path, options: Options) {
+  claim if succeeds { save_pack returned _ }
+  claim before save_pack(outputs, saved) {
+    outputs.folder == folder
+      and outputs.kind is :packed
+      and saved.sounds.size == sounds.size <= 10_000
+      and outputs.names.size == if options.each { sounds.size } else { 0 }
+  }
+
+  // Each own preview has its sound's name, which is no other sound's, and isn't another preview's.
+  claim before save_pack(outputs, saved) {
+    every at, name in outputs.names {
+      at < saved.sounds.size
+        and saved.sounds[at].name == name
+        and name != "sounds"
+        and name != "preview"
+        and not outputs.names[..at].has(name)
+    }
+  }
+
   limits = Limits {
     fit: options.fit else flash.max_fit,
     top_rate: options.rate,

@@ -30,6 +30,10 @@ pub fn name_of(path: Str) -> Text {
 }
 
 pub fn first_repeat(names: [Text]) -> Text? {
+  claim if result is none {
+    every at, name in names { not names[..at].has(name) }
+  }
+
   var seen = Set<Text>()
   for name in names {
     if seen.has(name) { return name }
@@ -67,6 +71,10 @@ pub fn build(parts: [Part], limits: Limits, volume: Volume) -> Pack? {
     }
   }
 
+  claim if result is some(pack) {
+    pack.sounds.size == parts.size and every at, part in parts { pack.sounds[at].name == part.name }
+  }
+
   claim if result is some(pack) and bank.cores_are_faithful() {
     pack.sounds.size == parts.size
       and every at, part in parts { is_packed(part, pack.sounds[at], pack.rate, volume) }
@@ -81,7 +89,7 @@ pub fn build(parts: [Part], limits: Limits, volume: Volume) -> Pack? {
   rate = try limits.best_rate(parts.map(part => part.length()))
   var sounds = List<Packed>()
   for done, part in parts {
-    invariant sounds.size == done
+    invariant sounds.size == done and every at in 0..done { sounds[at].name == parts[at].name }
     invariant if bank.cores_are_faithful() {
       every at in 0..done { is_packed(parts[at], sounds[at], rate, volume) }
     }
