@@ -334,9 +334,7 @@ fn Outputs.own_ids(self, has_linked_pulses: Bool) -> Set<FileId> {
   claim if succeeds and not has_linked_pulses { has_own_ids(result, self) }
 
   var ids = Set<FileId>()
-  for done, name in @names {
-    invariant has_linked_pulses or every at in 0..done { has_id_of(ids, @own_path(@names[at])) }
-
+  for name in @names {
     found = file_id(@own_path(name)) catch e {
       if has_linked_pulses { continue }
       fail e
