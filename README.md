@@ -8,7 +8,7 @@ saves the best one's pulses with a preview to listen to.
     tmp/buzzer moo -o tmp/cow
     tmp/buzzer chirp -o tmp/bird --rate 250000 --volume 70
     tmp/buzzer file tmp/cow/preview.wav -o tmp/mine
-    tmp/buzzer pack moo chirp takes/dog.wav -o tmp/toy --fit 100000 --clock 16000000 --trim 5
+    tmp/buzzer pack moo chirp takes/dog.wav -o tmp/toy --fit 100000 --clock 16000000 --trim 5 --each
 
 - The sound is `moo`, `meow`, `chirp` or `file WAV`. A WAV file may hold integers of 8 to 32 bits
   or floats of 32 or 64, at 1,000 to 1,000,000 samples a second. Its channels are mixed, and it's
@@ -63,9 +63,16 @@ header. `BUZZER_FLASH` is nothing unless your firmware defines it first, as `PRO
 
 **sounds.wav** has the previews in order, with a quarter of a second of silence between them.
 
-What's said above about overwriting, pipes and links goes for these two files, in place of
-pulses.bin and preview.wav, and for every recording in the pack. Refusals with 2 come in this order:
-a bad option, more than 10,000 sounds, a clock that no rate divides, a repeated name, the first
+**NAME.wav** is saved for each sound with `--each`, which other commands refuse. It's the preview.wav
+that the sound gets alone, and one more line lists these files. It replaces any file of that name,
+but those of sounds that aren't in this pack are left alone, and so are all of them without
+`--each`. They may therefore be older than sounds.h. With `--each`, the names `sounds` and `preview`
+are taken.
+
+What's said above about overwriting, pipes and links goes for every recording in the pack, with
+sounds.h in place of pulses.bin, and sounds.wav and each NAME.wav in place of preview.wav. So
+`pack toy/dog.wav -o toy --each` is refused. Refusals with 2 come in this order: a bad option, more
+than 10,000 sounds, a clock that no rate divides, a repeated name, a name that's taken, the first
 recording at fault, and sounds that don't fit. The last says how many bytes they need at the lowest
 rate that's allowed.
 
@@ -110,16 +117,20 @@ Proved, for every input:
   piece that has it: its bound on the gain is checked first, and if that fails, nothing is skipped.
 - A pack's rate is from 100,000 to `--rate` and divides the clock. Its sounds' pulses take at most
   `--fit`, and at no higher allowed rate would they. (*) That's for the sounds that are handed to
-  `pack.build`. That they're all of those you named is only tested.
+  `pack.build`. They're as many as you named, and at most 10,000. That they're the ones you named is
+  only tested.
 - Each packed sound has its own contest's exact scores and winning pulses, at the pack's rate and
   the chosen volume, whatever the other sounds are. (*) Writing them into sounds.h and sounds.wav
   is only tested.
-- Only a run's two files are saved. pulses.bin has the winner's pulses in the format above, and
-  preview.wav is their preview. A run takes the folder's lock, sees that pulses.bin (for a pack,
-  sounds.h) isn't a link, removes the old preview, saves the pulses and then saves the preview, and
-  each step waits for the last to succeed.
-- Nothing is saved until the system has said that each recording is neither of those files, and a
-  piped one has been found to differ from both. Getting their sizes and bytes is only tested.
+- With `--each`, a pack that succeeds has saved a NAME.wav for each sound, which is the preview of
+  that sound's winning pulses at the pack's rate. No two have the same name, and none is named
+  `sounds` or `preview`. Without `--each`, none is saved or removed.
+- Only a run's own files are saved or removed. pulses.bin has the winner's pulses in the format
+  above, and preview.wav is their preview. A run takes the folder's lock, sees that pulses.bin (for
+  a pack, sounds.h) isn't a link, removes the previews that it replaces, saves the pulses and then
+  saves the previews, and each step waits for the last to succeed.
+- Nothing is saved until the system has said that each recording is none of those files, and a piped
+  one has been found to differ from them all. Getting their sizes, bytes and inodes is only tested.
 - Opening a WAV file, trimming it and reading its samples can't panic, and never give a sample
   that's infinite or not a number.
 
@@ -131,7 +142,9 @@ Where the proofs stop:
   and causes no panic, and that the bank leaves no job undone, are only tested.
 - The plain code and the fast code use the same settings, hearing filter, sinc function and WAV
   writer, so their agreeing says nothing about those.
-- A link that another program makes in the middle of a save isn't noticed.
+- A link that another program makes in the middle of a save isn't noticed. And a pack only looks at
+  all of its NAME.wav files after its first recording and after each pipe. If another program
+  replaces one later, a differently named recording that links to it isn't noticed.
 
 Only tested:
 - A run uses the sound, the options and the folder that you named.
@@ -141,8 +154,8 @@ Only tested:
 - Thresholding's score is finite, so the table never calls it unstable. A lane that overflows or
   turns to NaN doesn't stop the run.
 - A save that's cut short by a kill, a power loss or a failing disk leaves no part of a file under
-  either name, and no preview of other pulses. A run keeps the lock until it's done, so two runs
-  don't mix their files.
+  either name, and none of the run's previews beside other pulses. A run keeps the lock until it's
+  done, so two runs don't mix their files.
 - Each refusal has its own message and exit code, comes in the right order and changes nothing. A
   run that succeeds changes no other file, whatever links are in the folder.
 - A recording is refused as silent just if all of its mixed samples round to zero.
@@ -151,6 +164,8 @@ Only tested:
 - Trimming keeps just the samples described above, and gives the results of a recording of those.
 - sounds.h compiles, and it, sounds.wav and the printed lines match each sound played alone. The
   names, and the bytes that a refused pack says it needs, are right.
+- Each NAME.wav has that file name and is byte for byte its sound's preview.wav alone, and `--each`
+  changes nothing in sounds.h, sounds.wav or the other printed lines.
 - The calls, the quality of the resampling, the preview's WAV format and the printed table.
 
 Checked on every run: no score is NaN, the hearing filter's weights are finite, every group of
