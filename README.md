@@ -63,11 +63,11 @@ header. `BUZZER_FLASH` is nothing unless your firmware defines it first, as `PRO
 
 **sounds.wav** has the previews in order, with a quarter of a second of silence between them.
 
-**NAME.wav** is saved for each sound with `--each`, which other commands refuse. It's the preview.wav
-that the sound gets alone, and one more line lists these files. It replaces any file of that name,
-but those of sounds that aren't in this pack are left alone, and so are all of them without
-`--each`. They may therefore be older than sounds.h. With `--each`, the names `sounds` and `preview`
-are taken.
+**NAME.wav** is saved for each sound with `--each`, which other commands refuse. It's the
+preview.wav that the sound gets alone, and one more line lists these files. It replaces any file of
+that name, but those of sounds that aren't in this pack are left alone, and so are all of them
+without `--each`. They may therefore be older than sounds.h. With `--each`, the names `sounds` and
+`preview` are taken.
 
 What's said above about overwriting, pipes and links goes for every recording in the pack, with
 sounds.h in place of pulses.bin, and sounds.wav and each NAME.wav in place of preview.wav. So
