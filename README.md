@@ -104,50 +104,54 @@ are. The plain code and the fast code are each proved to follow them. The longer
 src/proofs/.
 
 Proved, for every input:
-- Each lane gives exactly its plain loop's pulses and score, whatever the other lanes hold, and in
-  whatever order the bank's jobs start and finish. (*)
-- A tape plays back the levels that it was given, and replaying it gives the first run's pulses.
-- Each entry in the contest has its own setting's score, on the sound at the chosen rate and volume,
-  and the pulses that come out are the winner's. (*)
+- Each modulator gives exactly the pulses and the score that it would alone in a plain loop,
+  whatever the others do, and in whatever order the cores finish their work. (*)
+- Each contestant has its own setting's score, on the sound at the run's rate and volume, and the
+  pulses that come out are the winner's. Running the winner again gives the pulses that were
+  scored. (*)
 - The winner has the lowest score, and a tie goes to the earlier contestant. Simple thresholding is
   always a contestant, and the winner never scores worse than it.
 - Thresholding never goes unstable, however long the sound is. A modulator that does never wins. (*)
-  NOTES.md says what counts as unstable. A stable one can win while it hardly plays the sound.
-- The levels and the preview are exactly the plain code's. The search for the peak never skips a
-  piece that has it: its bound on the gain is checked first, and if that fails, nothing is skipped.
+  NOTES.md says what counts as unstable. A stable one can win while it hardly plays the sound, as at
+  a low rate when one click is much louder than the rest.
+- The fast code resamples and scales the sound, and makes the preview, exactly as the plain code
+  does.
 - A pack's rate is from 100,000 to `--rate` and divides the clock. Its sounds' pulses take at most
-  `--fit`, and at no higher allowed rate would they. (*) That's for the sounds that are handed to
-  `pack.build`. They're as many as you named, and at most 10,000. That they're the ones you named is
-  only tested.
+  `--fit`, and at no higher allowed rate would they. (*) It has as many sounds as you named, and at
+  most 10,000.
 - Each packed sound has its own contest's exact scores and winning pulses, at the pack's rate and
-  the chosen volume, whatever the other sounds are. (*) Writing them into sounds.h and sounds.wav
-  is only tested.
+  volume, whatever the other sounds are. (*) Writing them into sounds.h and sounds.wav is only
+  tested.
 - With `--each`, a pack that succeeds has saved a NAME.wav for each sound, which is the preview of
-  that sound's winning pulses at the pack's rate. No two have the same name, and none is named
-  `sounds` or `preview`. Without `--each`, none is saved or removed.
-- Only a run's own files are saved or removed. pulses.bin has the winner's pulses in the format
-  above, and preview.wav is their preview. A run takes the folder's lock, sees that pulses.bin (for
-  a pack, sounds.h) isn't a link, removes the previews that it replaces, saves the pulses and then
-  saves the previews, and each step waits for the last to succeed.
-- Nothing is saved until the system has said that each recording is none of those files, and a piped
-  one has been found to differ from them all. Getting their sizes, bytes and inodes is only tested.
+  that sound's winning pulses at the pack's rate. (*) No two sounds have the same name, and none is
+  named `sounds` or `preview`. Without `--each`, no NAME.wav is saved or removed.
+- pulses.bin has the winner's pulses in the format above, and preview.wav is their preview. (*)
+- A run saves or removes nothing but its own outputs. It takes the folder's lock, sees that
+  pulses.bin (for a pack, sounds.h) isn't a link, removes the previews that it replaces, saves the
+  pulses and then saves the previews. Each step waits for the last to succeed.
+- Nothing is saved until each recording that the run reads has been seen to be none of its outputs,
+  and a piped one to differ from them all. Telling a pipe from an ordinary file, and getting the
+  files' sizes, bytes and inodes, are only tested. Your other recordings aren't protected:
+  `pack moo -o toy --each` replaces toy/moo.wav even if you recorded it.
 - Opening a WAV file, trimming it and reading its samples can't panic, and never give a sample
   that's infinite or not a number.
 
 Where the proofs stop:
-- (*) The prover can't see into `parallel.work_through`, which hands the bank's jobs to the cores.
-  These proofs suppose that `run_on_cores` in src/bank.stet only passes jobs and their results on,
-  as its proved stand-in `run_in_any_order` does. That one call is only tested, on real cores too.
+- (*) These suppose that the library call that shares the work among the cores only passes jobs and
+  their results on. That call, in `run_on_cores` in src/bank.stet, is only tested, on real cores
+  too.
+- They start from the sounds and the options as the code has read them, and take the outputs' names
+  from the code. That a run uses the sounds, the options and the folder that you named, and the
+  file names above, is only tested.
 - Apart from the one on WAV files, they're about runs that finish. That a good recording is accepted
-  and causes no panic, and that the bank leaves no job undone, are only tested.
+  and causes no panic, and that the cores leave no job undone, are only tested.
 - The plain code and the fast code use the same settings, hearing filter, sinc function and WAV
   writer, so their agreeing says nothing about those.
-- A link that another program makes in the middle of a save isn't noticed. And a pack only looks at
-  all of its NAME.wav files after its first recording and after each pipe. If another program
-  replaces one later, a differently named recording that links to it isn't noticed.
+- They don't cover another program changing the folder during a run. A link that's made in the
+  middle of a save isn't noticed. Nor, always, is a NAME.wav that appears while a pack is reading:
+  if one of the pack's later recordings is a link to it, that recording can be overwritten.
 
 Only tested:
-- A run uses the sound, the options and the folder that you named.
 - The scores measure what they should: the winner's printed score and its lead match the spectrum of
   the saved pulses, and from 250,000 pulses a second, the hearing filter meets the standard's table.
   At 100,000, it's within 1 dB up to 10 kHz, and overrates higher noise: by 3 dB at 20 kHz.
@@ -164,10 +168,10 @@ Only tested:
 - Trimming keeps just the samples described above, and gives the results of a recording of those.
 - sounds.h compiles, and it, sounds.wav and the printed lines match each sound played alone. The
   names, and the bytes that a refused pack says it needs, are right.
-- Each NAME.wav has that file name and is byte for byte its sound's preview.wav alone, and `--each`
-  changes nothing in sounds.h, sounds.wav or the other printed lines.
+- Each NAME.wav is byte for byte the preview.wav that its sound gets alone, and `--each` changes
+  nothing in sounds.h, sounds.wav or the other printed lines.
 - The calls, the quality of the resampling, the preview's WAV format and the printed table.
 
 Checked on every run: no score is NaN, the hearing filter's weights are finite, every group of
-modulators has run every block, there's a score for each setting, every level fits in 16 bits, and
-a pack that fits at the lowest rate gets a rate.
+modulators has run the whole sound, there's a score for each setting, every level fits in 16 bits,
+and a pack that fits at the lowest rate gets a rate.
