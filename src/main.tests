@@ -313,6 +313,14 @@ test "a folder that can't be made ends the run with 3" with scenarios {
   })
 }
 
+test "a folder's name may end in /." with scenarios {
+  exists = each(false, true)
+  with_tool(() => {
+    if exists { io.make_folders("toy") }
+    expect_saved("file beep.wav -o toy/.", beep())
+  })
+}
+
 test "two runs into one folder leave a matching pair of files" with scenarios {
   with_tool(() => {
     scenarios.check_concurrent("file beep.wav -o toy", "file beep.wav -o toy --volume 20")
