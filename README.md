@@ -27,15 +27,17 @@ saves the best one's pulses with a preview to listen to.
 - The exit code is 2 for a bad option or recording, and 3 if the results can't be written.
 
 ## What it saves
-Both files go in the `-o` folder, and replace those of an earlier run.
+Both files go in the `-o` folder, and replace those of an earlier run. The folder may be reached
+through a link, unless that link lies inside it. So `-o link/..` is refused with 3 if it leads back
+to the folder that holds the link.
 
 A recording that's one of those two files is refused, and so is one that comes through a pipe and is
 byte for byte the same as either. An ordinary file that's only a copy is accepted. A recording
 that's altered on its way through a pipe can't be recognized, so its file would be replaced.
 
 If pulses.bin is a symbolic link, the run exits with 3 and changes nothing. Refusals with 2 come
-first. A linked preview.wav is itself replaced, and the folder may be reached through a link. But
-`file` exits with 3 if preview.wav leads out of the folder or in a loop.
+first. A linked preview.wav is itself replaced. But `file` exits with 3 if preview.wav leads out of
+the folder or in a loop.
 
 **pulses.bin** has the four letters `BUZZ`, the rate and the number of pulses as little-endian
 32-bit numbers, and then the pulses, eight to a byte with the highest bit first. 1 is on. A toy can

@@ -463,8 +463,16 @@ fn run_pack(sounds: [cli.File], folder: Path, options: Options) {
   })
 }
 
+// A Path that ends in `/.` turns invalid when a slash is added, so that ending is left off.
+fn folder_path(out: cli.File) -> Path {
+  var name = out.text()
+  while name.strip_suffix("/.") is some(shorter) { name = shorter }
+  size = if name.is_empty() { "/".size } else { name.size }
+  "{out.setting().part_at(0, size) else panic("it's cut at a slash")}"
+}
+
 fn run(options: Options) {
-  folder = options.out.path()
+  folder = folder_path(options.out)
   (rate, volume) = (options.rate, options.volume)
   results = match options.source {
     :moo => contest.hold_on(Call.moo.sound().signal(), rate, volume)
