@@ -65,3 +65,11 @@ for command, prepare in itertools.product(
 for prepare in lambda: record("toy", 0), lambda: os.symlink("gone", "toy"):
     expected = outcome("chirp", "toy", prepare)
     assert expected[0][0] == 3 and outcome("chirp", "toy/.", prepare) == expected
+
+# A recording may lie behind a link that leaves the folder.
+start_afresh()
+os.mkdir("work")
+os.chdir("work")
+os.symlink("../library", "takes")
+result = run("file takes/dog.wav -o .")
+assert result[0] == 0 and result == run("file takes/dog.wav -o out"), result
