@@ -42,8 +42,8 @@
 - A streamed recording whose last sample is incomplete gets the message that it would with its true
   size: "its format is missing, or doesn't fit its samples".
 - A recording counts as piped if it comes from anything but an ordinary file.
-- A link that leads out of the folder isn't followed, so a recording isn't compared with what's
-  there. The runtime prints a line about that, above the run's own message. If it's one of the run's
-  previews, or one is a loop of links, the run exits with 3 as soon as it has read a recording.
+- A recording is compared with what each of the run's files leads to, even outside the folder. If a
+  preview can't be followed, as with a loop of links, the run exits with 3 as soon as it has read a
+  recording.
 - Runs that save to one folder take turns. One that's cut short, or can't write a preview, may leave
   pulses with previews missing, but never its pulses with an older version of one of its previews.

@@ -36,8 +36,9 @@ byte for byte the same as either. An ordinary file that's only a copy is accepte
 that's altered on its way through a pipe can't be recognized, so its file would be replaced.
 
 If pulses.bin is a symbolic link, the run exits with 3 and changes nothing. Refusals with 2 come
-first. A linked preview.wav is itself replaced. But `file` exits with 3 if preview.wav leads out of
-the folder or in a loop.
+first. A linked preview.wav is itself replaced, wherever it leads, unless that's to the recording.
+But `file` exits with 3 if preview.wav is a loop of links. The program reads wherever a link leads,
+and writes only in the `-o` folder.
 
 **pulses.bin** has the four letters `BUZZ`, the rate and the number of pulses as little-endian
 32-bit numbers, and then the pulses, eight to a byte with the highest bit first. 1 is on. A toy can

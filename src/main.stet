@@ -85,7 +85,7 @@ spec fn are_recordings_apart(outputs: Outputs) -> Bool {
     is_known_apart(outputs.pulses_path(), recording, contents)
       and is_known_apart(outputs.preview_path(), recording, contents)
       and every name in outputs.names {
-        if outputs.own_path(name) returns output {
+        if outputs.own_target(name) returns output {
           is_known_apart(output, recording, contents) or is_other_file(output, recording)
         }
       }
@@ -109,7 +109,7 @@ spec fn is_known_apart(output: Path, recording: Path, contents: [u8]) -> Bool {
 
 // Each own preview has been looked at, and any file that was there is among these.
 spec fn has_own_ids(ids: Set<FileId>, outputs: Outputs) -> Bool {
-  every name in outputs.names { has_id_of(ids, outputs.own_path(name)) }
+  every name in outputs.names { has_id_of(ids, outputs.own_target(name)) }
 }
 
 spec fn has_id_of(ids: Set<FileId>, output: Path) -> Bool {
@@ -134,13 +134,16 @@ fn Outputs.preview_path(self) -> Path {
 
 fn Outputs.own_path(self, name: Str) -> Path { "{@folder}/{name}.wav" }
 
-fn Outputs.paths(self) -> List<Path> {
+// This follows a link that leaves the folder, so it's only for looking at what's there.
+fn Outputs.own_target(self, name: Str) -> Path { @own_path(name).any_links() }
+
+fn Outputs.targets(self) -> List<Path> {
   claim result.size == 2 + @names.size
     and result[0] == @pulses_path()
     and result[1] == @preview_path()
-  claim every at, name in @names { result[2 + at] == @own_path(name) }
+  claim every at, name in @names { result[2 + at] == @own_target(name) }
 
-  [@pulses_path(), @preview_path()] + @names.map(name => @own_path(name))
+  [@pulses_path(), @preview_path()] + @names.map(name => @own_target(name))
 }
 
 // With the slash, the folder itself is locked.
@@ -180,7 +183,7 @@ fn check_apart(outputs: Outputs, recording: Path, contents: [u8]) -> Bool {
     is_known_apart(outputs.pulses_path(), recording, contents)
       and is_known_apart(outputs.preview_path(), recording, contents)
       and every name in outputs.names {
-        is_known_apart(outputs.own_path(name), recording, contents)
+        is_known_apart(outputs.own_target(name), recording, contents)
       }
   }
 
@@ -188,7 +191,7 @@ fn check_apart(outputs: Outputs, recording: Path, contents: [u8]) -> Bool {
     false
   }
 
-  paths = outputs.paths()
+  paths = outputs.targets()
   for done, output in paths {
     invariant has_linked_pulses
       or every at in 0..done { is_known_apart(paths[at], recording, contents) }
@@ -335,7 +338,7 @@ fn Outputs.own_ids(self, has_linked_pulses: Bool) -> Set<FileId> {
 
   var ids = Set<FileId>()
   for name in @names {
-    found = file_id(@own_path(name)) catch e {
+    found = file_id(@own_target(name)) catch e {
       if has_linked_pulses { continue }
       fail e
     }

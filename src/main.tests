@@ -112,7 +112,7 @@ test "a linked pulses.bin loses no file" with scenarios {
   })
 }
 
-// What may be found at an output's name. test/run.sh has links that lead out of the folder.
+// What may be found at an output's name. test/paths.py has links that lead out of the folder.
 type Occupant =
   | nothing
   | file

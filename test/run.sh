@@ -73,7 +73,7 @@ done
 
 rm toy/sounds.h
 ln -sf ../kept.wav toy/sounds.wav
-refused 3 '"toy/sounds.wav": access is denied' pack tone.wav
+refused 2 "kept: $overwrite" pack kept.wav
 "$PROGRAM" pack chirp -o toy > report
 [ ! -L toy/sounds.wav ]
 cmp kept.wav copy.wav
@@ -94,7 +94,7 @@ rm toy/meow.wav
 ln -sf chirp.wav toy/chirp.wav
 refused 3 '"toy/chirp.wav": the path or the operation is invalid' pack tone.wav chirp --each
 ln -sf ../kept.wav toy/chirp.wav
-refused 3 '"toy/chirp.wav": access is denied' pack tone.wav chirp --each
+refused 2 "kept: $overwrite" pack kept.wav chirp --each
 "$PROGRAM" pack chirp -o toy --each > report
 [ ! -L toy/chirp.wav ]
 cmp kept.wav copy.wav
