@@ -321,6 +321,20 @@ test "a folder's name may end in /." with scenarios {
   })
 }
 
+fn folder_refusal(path: Str) -> CommandResult {
+  CommandResult { exit_code: 3, stderr: "buzzer: \"{path}\": it's a folder\n" }
+}
+
+test "a folder at pulses.bin costs no preview" with scenarios {
+  with_tool(() => {
+    write_file("toy/pulses.bin/keep.txt", "mine\n")
+    write_file("toy/preview.wav", tone_with_size(16))
+    expect_refused("file beep.wav -o toy", folder_refusal("toy/pulses.bin"))
+    expect run_command("file toy/preview.wav -o new/. --volume 30").stdout
+      .contains("   1       -48.0 dB  order 3, strength 1.4, notch at 8000 Hz\n")
+  })
+}
+
 test "two runs into one folder leave a matching pair of files" with scenarios {
   with_tool(() => {
     scenarios.check_concurrent("file beep.wav -o toy", "file beep.wav -o toy --volume 20")
