@@ -118,6 +118,10 @@ spec fn has_id_of(ids: Set<FileId>, output: Path) -> Bool {
   }
 }
 
+spec fn is_known_no_folder(output: Path) -> Bool {
+  any kind_at(path) returned kind { path == output and kind != :folder }
+}
+
 fn Outputs.pulses_path(self) -> Path {
   match @kind {
     :alone => "{@folder}/pulses.bin"
@@ -175,7 +179,8 @@ fn holds_recording(output: Path, recording: Path, contents: [u8]) -> Bool {
   is_piped and file_size(output) == contents.size and read_output(output) == contents
 }
 
-fn is_link(path: Path) -> Bool { io.stat_no_follow(path)?.kind == :link }
+fn kind_at(path: Path) -> system.FileKind? { io.stat_no_follow(path)?.kind }
+fn is_link(path: Path) -> Bool { kind_at(path) == :link }
 
 // Refuses a recording that the run would overwrite, and returns whether the pulses' file is a link.
 fn check_apart(outputs: Outputs, recording: Path, contents: [u8]) -> Bool {
@@ -266,6 +271,13 @@ fn save(outputs: Outputs, pulse_file: [u8], preview_file: [u8], own_files: [List
         path == outputs.pulses_path() and found?.kind != :link
       }
     }
+  }
+
+  // Nothing is removed until it's clear that nothing at the files' names will stop the save.
+  claim before io.remove(_, _) {
+    (any kind_at(path) returned none | some(:file) { path == outputs.pulses_path() })
+      and is_known_no_folder(outputs.preview_path())
+      and every name in outputs.names { is_known_no_folder(outputs.own_path(name)) }
   }
 
   claim before io.save(_, _, _) {

@@ -654,12 +654,68 @@ test "a recording isn't replaced by its own preview" with scenarios {
   })
 }
 
-test "a preview that can't be written ends the run with 3" with scenarios {
+// Leaves the files of every kind of run in toy.
+fn fill_toy() {
+  write_file("tone.wav", tone_with_size(16))
+  for command in ["file beep.wav", "pack beep.wav tone.wav --each"] {
+    expect run_command("{command} -o toy --volume 20").exit_code == 0
+  }
+}
+
+test "a folder at any of a run's names is named, and nothing changes" with scenarios {
+  (command, name) = each(
+    ("file beep.wav", "pulses.bin"),
+    ("file beep.wav", "preview.wav"),
+    ("pack beep.wav", "sounds.h"),
+    ("pack beep.wav", "sounds.wav"),
+    ("pack beep.wav tone.wav --each", "sounds.h"),
+    ("pack beep.wav tone.wav --each", "sounds.wav"),
+    ("pack beep.wav tone.wav --each", "beep.wav"),
+    ("pack beep.wav tone.wav --each", "tone.wav"),
+  )
+  (is_empty, has_linked_pulses) = (each(true, false), each(false, true))
   with_tool(() => {
-    expect run_command("pack beep.wav -o toy --volume 20").exit_code == 0
-    write_file("toy/beep.wav/mine", "precious")
-    stderr = "buzzer: \"toy/beep.wav\": the folder isn't empty\n"
-    expect_refused("pack beep.wav -o toy --each", CommandResult { exit_code: 3, stderr })
+    fill_toy()
+    if has_linked_pulses {
+      pulses_path: Path = if command.starts_with("pack") {
+        "toy/sounds.h"
+      } else {
+        "toy/pulses.bin"
+      }
+
+      io.remove(pulses_path)
+      Occupant.link_to_nothing.put_at(pulses_path)
+    }
+
+    io.remove("toy/{name}")
+    io.make_folders("toy/{name}")
+    if not is_empty { write_file("toy/{name}/mine", "precious") }
+    expect_refused("{command} -o toy", folder_refusal("toy/{name}"))
+
+    // Refusals with 2 come first.
+    expect_refused("file x -o toy", refusal("\"x\": no such file or folder"))
+    expect_refused(
+      "pack beep.wav tone.wav -o toy --each --fit 4",
+      refusal("the sounds need at least 68 bytes"),
+    )
+  })
+}
+
+test "a folder at a name that the run doesn't use is left alone" with scenarios {
+  with_tool(() => {
+    for name in ["pulses.bin", "preview.wav", "beep.wav"] { io.make_folders("toy/{name}") }
+    expect_packed("beep.wav")
+  })
+}
+
+test "a pipe in place of the pulses costs no preview" with scenarios {
+  (command, name) = each(("file beep.wav", "pulses.bin"), ("pack beep.wav --each", "sounds.h"))
+  with_tool(() => {
+    fill_toy()
+    io.remove("toy/{name}")
+    file_details.make_pipe("toy/{name}", 0o644)
+    stderr = "buzzer: \"toy/{name}\": it's a pipe, a socket or a device that can't be used here\n"
+    expect_refused("{command} -o toy", CommandResult { exit_code: 3, stderr })
   })
 }
 
