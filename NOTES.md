@@ -11,8 +11,8 @@
 3. The lowest score wins. Simple thresholding always takes part, so the winner is never worse.
 4. The pulses that are saved are the winner's, and the preview is the sound of those pulses.
 5. My recording is never overwritten, and a damaged one gets a message instead of a crash.
-6. A run that's refused for a recording, for a pack's names or size, or for a linked pulses.bin or
-   sounds.h, creates, changes and removes nothing.
+6. A run that's refused for a recording, for a pack's names or size, or for what's at the name of one
+   of its files, creates, changes and removes nothing.
 7. After a run that exits with 0, its files hold its results, and no other file has changed. They're
    sounds.h and sounds.wav for a pack, plus each of its sounds' NAME.wav with `--each`, and
    otherwise pulses.bin and preview.wav.
@@ -45,5 +45,8 @@
 - A recording is compared with what each of the run's files leads to, even outside the folder. If a
   preview can't be followed, as with a loop of links, the run exits with 3 as soon as it has read a
   recording.
-- Runs that save to one folder take turns. One that's cut short, or can't write a preview, may leave
-  pulses with previews missing, but never its pulses with an older version of one of its previews.
+- A folder at one of a run's names is reported before a linked pulses.bin or sounds.h. A pipe or a
+  device in place of either also ends the run with 3.
+- Runs that save to one folder take turns. One that's cut short, or whose write fails, as on a full
+  disk or a read-only pulses.bin, may leave pulses with previews missing, but never its pulses with
+  an older version of one of its previews.

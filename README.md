@@ -35,10 +35,12 @@ A recording that's one of those two files is refused, and so is one that comes t
 byte for byte the same as either. An ordinary file that's only a copy is accepted. A recording
 that's altered on its way through a pipe can't be recognized, so its file would be replaced.
 
-If pulses.bin is a symbolic link, the run exits with 3 and changes nothing. Refusals with 2 come
-first. A linked preview.wav is itself replaced, wherever it leads, unless that's to the recording.
-But `file` exits with 3 if preview.wav is a loop of links. The program reads wherever a link leads,
-and writes only in the `-o` folder.
+If a folder is at either name, even an empty one, or if pulses.bin is a symbolic link, the run says
+so, exits with 3 and changes nothing. Refusals with 2 come first.
+
+A linked preview.wav is itself replaced, wherever it leads, unless that's to the recording. But
+`file` exits with 3 if preview.wav is a loop of links. The program reads wherever a link leads, and
+writes only in the `-o` folder.
 
 **pulses.bin** has the four letters `BUZZ`, the rate and the number of pulses as little-endian
 32-bit numbers, and then the pulses, eight to a byte with the highest bit first. 1 is on. A toy can

@@ -243,13 +243,33 @@ fn open_recording(take contents: List<u8>, trim: Trim? = none) -> wav.Recording 
   recording
 }
 
+// Refuses a run if what's at the name of one of its files mustn't be replaced.
+fn check_replaceable(outputs: Outputs) {
+  check_no_folder(outputs.pulses_path())
+  check_no_folder(outputs.preview_path())
+  for name in outputs.names { check_no_folder(outputs.own_path(name)) }
+}
+
+fn check_no_folder(path: Path) {
+  if kind_at(path) == :folder { fail io.error(path, :is_folder) }
+}
+
+// A linked pulses' file is the last reason that's given for a refusal.
+fn refuse_linked_pulses(outputs: Outputs) {
+  claim fails
+
+  check_replaceable(outputs)
+  fail Failure.linked_pulses(outputs.kind)
+}
+
 fn read_alone(path: Path, folder: Path, rate: PulseRate, trim: Trim?) -> wav.Recording {
-  (recording, has_linked_pulses) = read_recording(path, Outputs { folder, kind: :alone }, trim)
+  outputs = Outputs { folder, kind: :alone }
+  (recording, has_linked_pulses) = read_recording(path, outputs, trim)
   if recording.signal().size_at(rate) > pulses.max_pulses {
     fail Failure.bad_input("the recording is too long for a pulse file")
   }
 
-  if has_linked_pulses { fail Failure.linked_pulses(:alone) }
+  if has_linked_pulses { refuse_linked_pulses(outputs) }
   recording
 }
 
@@ -302,7 +322,12 @@ fn save(outputs: Outputs, pulse_file: [u8], preview_file: [u8], own_files: [List
 
   io.make_folders(outputs.folder)
   _lock = io.lock(outputs.lock_path())
-  if is_link(outputs.pulses_path()) { fail Failure.linked_pulses(outputs.kind) }
+  check_replaceable(outputs)
+  match kind_at(outputs.pulses_path()) {
+    none | some(:file) => {}
+    some(:link) => fail Failure.linked_pulses(outputs.kind)
+    else => fail io.error(outputs.pulses_path(), :not_file)
+  }
 
   // The last removal syncs the folder, for all of them.
   for name in outputs.names { io.remove(outputs.own_path(name), durable: false) }
@@ -432,7 +457,7 @@ fn read_parts(sounds: [cli.File], outputs: Outputs, limits: Limits, trim: Trim?)
     fail Failure.bad_input("the sounds need at least {needed.with_commas()} bytes")
   }
 
-  if has_linked_pulses { fail Failure.linked_pulses(:packed) }
+  if has_linked_pulses { refuse_linked_pulses(outputs) }
   parts
 }
 
