@@ -654,6 +654,16 @@ test "a recording isn't replaced by its own preview" with scenarios {
   })
 }
 
+test "--each doesn't replace a take that isn't in the pack" with scenarios {
+  with_tool(() => {
+    write_file("takes/moo.wav", tone_with_size(16))
+    write_file("moo.wav", beep())
+    expect_refused("pack beep.wav moo.wav -o takes --each", refusal("moo.wav isn't a preview"))
+    expect best_row(run_command("file takes/moo.wav -o other --volume 30"))
+      == "1       -48.0 dB  order 3, strength 1.4, notch at 8000 Hz"
+  })
+}
+
 // Leaves the files of every kind of run in toy.
 fn fill_toy() {
   write_file("tone.wav", tone_with_size(16))

@@ -99,7 +99,11 @@ refused 2 "kept: $overwrite" pack kept.wav chirp --each
 [ ! -L toy/chirp.wav ]
 cmp kept.wav copy.wav
 
-# Without it, there's no such preview to read back.
+# A take of my own isn't replaced by a call's preview.
+cp tone.wav toy/moo.wav
+refused 2 "moo.wav isn't a preview" pack chirp moo --each
+
+# Without --each, there's no such preview to read back.
 "$PROGRAM" pack meow -o toy > report
 refused 2 'meow: "toy/meow.wav": no such file or folder' pack toy/meow.wav
 
