@@ -672,6 +672,57 @@ fn fill_toy() {
   }
 }
 
+// Ways to come by a file that's much like a preview, but that the program didn't save.
+fn lookalikes(saved: [u8], at: Size, change: u8) -> List<List<u8>> {
+  var edited = copy saved
+  edited[at % saved.size] ^= max(change, 1)
+  [
+    edited,
+    copy saved[..at % saved.size],
+    concat([saved, [change]]),
+    concat([beep(), saved]),
+    wav.encode(wav.decode(saved)),
+  ]
+}
+
+test "--each replaces no file but a preview, however alike they are" (at: Size, change: u8)
+    with scenarios {
+  with_tool(() => {
+    fill_toy()
+    for take_file in lookalikes(io.read("toy/tone.wav"), at, change) {
+      write_file("toy/tone.wav", take_file)
+      expect_refused("pack beep.wav tone.wav -o toy --each", refusal("tone.wav isn't a preview"))
+    }
+  })
+}
+
+test "--each replaces any preview that the program saved" with scenarios {
+  name = each("preview.wav", "sounds.wav", "beep.wav", "tone.wav")
+  with_tool(() => {
+    fill_toy()
+    write_file("toy/tone.wav", io.read("toy/{name}"))
+    expect_each_saved([("tone.wav", "tone")])
+  })
+}
+
+test "the first sound's file that isn't a preview is the last refusal with 2" with scenarios {
+  at_header = each(Occupant.nothing, Occupant.link_to_nothing)
+  with_tool(() => {
+    for path in ["tone.wav", "dog.wav", "toy/tone.wav", "toy/dog.wav"] { write_file(path, beep()) }
+    io.make_folders("toy/beep.wav")
+    at_header.put_at("toy/sounds.h")
+    for (arguments, message) in [
+      ("tone.wav x", "x: \"x\": no such file or folder"),
+      ("tone.wav toy/dog.wav", "dog: the results would overwrite the recording"),
+      ("tone.wav --fit 4", "the sounds need at least 40 bytes"),
+      ("beep.wav tone.wav dog.wav", "tone.wav isn't a preview"),
+      ("beep.wav dog.wav tone.wav", "dog.wav isn't a preview"),
+    ] {
+      expect_refused("pack {arguments} -o toy --each", refusal(message))
+    }
+  })
+}
+
 test "a folder at any of a run's names is named, and nothing changes" with scenarios {
   (command, name) = each(
     ("file beep.wav", "pulses.bin"),
