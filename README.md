@@ -49,6 +49,12 @@ skip the first 12 bytes and shift the rest out of an SPI pin.
 **preview.wav** is those pulses as an ideal buzzer would play them, without the ultrasound. It has
 16 bits at 48 kHz, and the buzzer's swing is 70% of its full scale.
 
+Every preview, in a pack too, ends with a mark that players skip. It's a chunk of 12 bytes: the four
+letters `buzz`, the number 4, and the CRC-32 of all the file's bytes before that checksum, both as
+little-endian 32-bit numbers. A file is recognized as a preview just if it ends that way. So a copy
+of a preview is one, but a preview that you've edited or tagged isn't, and nor is one that was saved
+before there were marks.
+
 ## Packing several sounds
 `buzzer pack SOUND... -o FOLDER` fits sounds into a toy's flash. Each is `moo`, `meow`, `chirp` or a
 recording's path, so write `./moo` for a file of that name. Each has its own contest, and is scaled

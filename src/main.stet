@@ -5,6 +5,7 @@ import system
 import ./calls { Call }
 import ./contest
 import ./flash { ClockRate, Fit, Limits }
+import ./mark
 import ./pack { Pack, Part }
 import ./pack_files
 import ./preview
@@ -343,10 +344,10 @@ fn save_alone(folder: Path, train: [u32], rate: PulseRate) {
   claim before save(outputs, pulse_file, preview_file, _) {
     outputs == Outputs { folder, kind: :alone }
       and pulse_file == pulses.encode(train, rate)
-      and preview_file == preview.encode(train, rate)
+      and preview_file == mark.added_to(preview.encode(train, rate))
   }
 
-  preview_file = preview.encode(train, rate)
+  preview_file = mark.added_to(preview.encode(train, rate))
   save(Outputs { folder, kind: :alone }, pulses.encode(train, rate), preview_file, [])
 }
 
@@ -355,16 +356,16 @@ fn save_pack(outputs: Outputs, built: Pack) {
   claim before save(saved_to, pulse_file, preview_file, own_files) {
     saved_to == outputs
       and pulse_file == pack_files.c_header(built).bytes
-      and preview_file == pack_files.previews(built)
+      and preview_file == mark.added_to(pack_files.previews(built))
       and every at, file in own_files {
-        file == preview.encode(built.sounds[at].results.winning_pulses, built.rate)
+        file == mark.added_to(preview.encode(built.sounds[at].results.winning_pulses, built.rate))
       }
   }
 
-  preview_file = pack_files.previews(built)
+  preview_file = mark.added_to(pack_files.previews(built))
   own_files = List.filled_by(
     outputs.names.size,
-    at => preview.encode(built.sounds[at].results.winning_pulses, built.rate),
+    at => mark.added_to(preview.encode(built.sounds[at].results.winning_pulses, built.rate)),
   )
   save(outputs, pack_files.c_header(built), preview_file, own_files)
 }

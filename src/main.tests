@@ -67,7 +67,8 @@ test "the winner's pulses and their preview are saved" with scenarios {
     expect run_command("file beep.wav -o toy{flags}")
       == CommandResult { stdout: report.text(results, rate) }
     expect read_file_bytes("toy/pulses.bin") == pulses.encode(train, rate)
-    expect read_file_bytes("toy/preview.wav") == wav.encode(plain.preview(train, rate))
+    expect read_file_bytes("toy/preview.wav")
+      == mark.added_to(wav.encode(plain.preview(train, rate)))
   })
 }
 

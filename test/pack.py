@@ -1,6 +1,6 @@
 #!/usr/bin/env python3
 """Runs whole packs, and compares what a C compiler finds in them with each sound played alone."""
-import math, os, struct, subprocess, wave
+import math, os, struct, subprocess, wave, zlib
 
 
 def run(*arguments):
@@ -22,7 +22,10 @@ def contents(path):
 def samples_of(path):
     with wave.open(path) as saved:
         assert saved.getparams()[:3] == (1, 2, 48_000)
-        assert os.path.getsize(path) == 44 + 2 * saved.getnframes()
+        file = contents(path)
+        assert file[4:8] == struct.pack("<I", len(file) - 8)
+        mark = struct.pack("<4sII", b"buzz", 4, zlib.crc32(file[:-4]))
+        assert file[44 + 2 * saved.getnframes() :] == mark
         return saved.readframes(saved.getnframes())
 
 

@@ -12,7 +12,7 @@ END
 "$PROGRAM" file tone.wav -o toy > report
 grep -q '^384,000 pulses at 384,000 a second last 1.00 s' report
 [ "$(wc -c < toy/pulses.bin)" -eq 48012 ]
-[ "$(wc -c < toy/preview.wav)" -eq 96044 ]
+[ "$(wc -c < toy/preview.wav)" -eq 96056 ]
 
 # Usage: refused CODE MESSAGE ARGUMENT...
 refused() {
