@@ -1,9 +1,7 @@
 # Notes
 
 ## Open questions
-- With `--each`, what should happen to a recording that's at one of the previews' names, as in
-  `pack toy/dog.wav -o toy --each`? The ticket has dog.wav replaced, but it can't be told from an
-  earlier preview. So rule 5 wins, and the pack is refused with 2, as it is for sounds.wav.
+None.
 
 ## Rules that must always hold
 1. Each modulator gives exactly the pulses and the score that it would give alone, in a plain loop.
@@ -23,6 +21,7 @@
 11. Each NAME.wav is byte for byte the preview.wav that its sound gets alone, with the pack's rate,
     volume and trim.
 12. `--each` changes nothing in sounds.h, sounds.wav or the other printed lines.
+13. `--each` never replaces an ordinary file at a NAME.wav that isn't a preview.
 
 ## Other rules
 - A modulator is unstable if, at the end of any frame of 32 pulses, the input to its comparator is
@@ -45,6 +44,8 @@
 - A recording is compared with what each of the run's files leads to, even outside the folder. If a
   preview can't be followed, as with a loop of links, the run exits with 3 as soon as it has read a
   recording.
+- A pipe or a device at a NAME.wav holds no take, so it's itself replaced, as a link is. A file
+  there that can't be read ends the run with 3.
 - A folder at one of a run's names is reported before a linked pulses.bin or sounds.h. A pipe or a
   device in place of either also ends the run with 3.
 - Runs that save to one folder take turns. One that's cut short, or whose write fails, as on a full

@@ -75,17 +75,20 @@ header. `BUZZER_FLASH` is nothing unless your firmware defines it first, as `PRO
 **sounds.wav** has the previews in order, with a quarter of a second of silence between them.
 
 **NAME.wav** is saved for each sound with `--each`, which other commands refuse. It's the
-preview.wav that the sound gets alone, and one more line lists these files. It replaces any file of
-that name, but those of sounds that aren't in this pack are left alone, and so are all of them
-without `--each`. They may therefore be older than sounds.h. With `--each`, the names `sounds` and
-`preview` are taken.
+preview.wav that the sound gets alone, and one more line lists these files. It replaces an earlier
+preview or a symbolic link. Any other ordinary file of that name may be your own take, so the pack
+is refused with "NAME.wav isn't a preview". preview.wav and sounds.wav have no such protection, and
+are replaced whoever made them. The previews of sounds that aren't in this pack are left alone, and
+so are all of them without `--each`. They may therefore be older than sounds.h. With `--each`, the
+names `sounds` and `preview` are taken.
 
 What's said above about overwriting, pipes and links goes for every recording in the pack, with
 sounds.h in place of pulses.bin, and sounds.wav and each NAME.wav in place of preview.wav. So
-`pack toy/dog.wav -o toy --each` is refused. Refusals with 2 come in this order: a bad option, more
-than 10,000 sounds, a clock that no rate divides, a repeated name, a name that's taken, the first
-recording at fault, and sounds that don't fit. The last says how many bytes they need at the lowest
-rate that's allowed.
+`pack toy/dog.wav -o toy --each` is refused, even if dog.wav is a preview. Refusals with 2 come in
+this order: a bad option, more than 10,000 sounds, a clock that no rate divides, a repeated name, a
+name that's taken, the first recording at fault, sounds that don't fit, and the first NAME.wav that
+isn't a preview. Sounds that don't fit are told how many bytes they need at the lowest rate that's
+allowed.
 
 ## The contest
 The contestants are simple thresholding and 47 noise shapers, which vary in order, strength and
@@ -142,8 +145,7 @@ Proved, for every input:
   pulses and then saves the previews. Each step waits for the last to succeed.
 - Nothing is saved until each recording that the run reads has been seen to be none of its outputs,
   and a piped one to differ from them all. Telling a pipe from an ordinary file, and getting the
-  files' sizes, bytes and inodes, are only tested. Your other recordings aren't protected:
-  `pack moo -o toy --each` replaces toy/moo.wav even if you recorded it.
+  files' sizes, bytes and inodes, are only tested.
 - Opening a WAV file, trimming it and reading its samples can't panic, and never give a sample
   that's infinite or not a number.
 

@@ -123,6 +123,11 @@ spec fn is_known_no_folder(output: Path) -> Bool {
   any kind_at(path) returned kind { path == output and kind != :folder }
 }
 
+spec fn is_known_no_take(output: Path) -> Bool {
+  holds_preview(output) returned true
+    or any kind_at(path) returned kind { path == output and kind != :file }
+}
+
 fn Outputs.pulses_path(self) -> Path {
   match @kind {
     :alone => "{@folder}/pulses.bin"
@@ -244,8 +249,26 @@ fn open_recording(take contents: List<u8>, trim: Trim? = none) -> wav.Recording 
   recording
 }
 
+// A recording may be huge, so it's only read whole if it ends as a preview does.
+fn holds_preview(path: Path) -> Bool {
+  claim if succeeds and result {
+    any io.File.read_all returned contents { mark.is_on(contents) }
+  }
+
+  file = io.open(path)
+  ending = file.read_exact(max(file.size() - mark.size, 0), mark.size) else return false
+  mark.may_be(ending) and mark.is_on(file.read_all())
+}
+
 // Refuses a run if what's at the name of one of its files mustn't be replaced.
 fn check_replaceable(outputs: Outputs) {
+  for name in outputs.names {
+    path = outputs.own_path(name)
+    if kind_at(path) == :file and not holds_preview(path) {
+      fail Failure.bad_input("{name}.wav isn't a preview")
+    }
+  }
+
   check_no_folder(outputs.pulses_path())
   check_no_folder(outputs.preview_path())
   for name in outputs.names { check_no_folder(outputs.own_path(name)) }
@@ -278,7 +301,7 @@ fn read_alone(path: Path, folder: Path, rate: PulseRate, trim: Trim?) -> wav.Rec
 // that they replace first, in case they're cut short.
 fn save(outputs: Outputs, pulse_file: [u8], preview_file: [u8], own_files: [List<u8>]) {
   require own_files.size == outputs.names.size
-  claim never uses files except [io.make_folders, io.lock, io.stat_no_follow, io.remove, io.save]
+  claim never uses files except [files.read, io.make_folders, io.lock, io.remove, io.save]
   claim before io.remove(path, _) {
     (path == outputs.preview_path() or any name in outputs.names { path == outputs.own_path(name) })
       and io.lock(outputs.lock_path()) returned _
@@ -299,6 +322,13 @@ fn save(outputs: Outputs, pulse_file: [u8], preview_file: [u8], own_files: [List
     (any kind_at(path) returned none | some(:file) { path == outputs.pulses_path() })
       and is_known_no_folder(outputs.preview_path())
       and every name in outputs.names { is_known_no_folder(outputs.own_path(name)) }
+  }
+
+  // Nor until each ordinary file at an own preview's name has been seen to be a preview.
+  claim before io.remove(_, _) {
+    after io.lock returned _ {
+      every name in outputs.names { is_known_no_take(outputs.own_path(name)) }
+    }
   }
 
   claim before io.save(_, _, _) {

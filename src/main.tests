@@ -706,6 +706,25 @@ test "--each replaces any preview that the program saved" with scenarios {
   })
 }
 
+test "--each replaces a preview again at another rate and volume" with scenarios {
+  with_tool(() => {
+    write_file("takes/dog.wav", recording_of([0, 4112, 0, -4112, 0, 4112, 0, -4112]))
+    for (flags, first_line) in [
+      (
+        "-o toy --rate 100000 --volume 58",
+        "dog: 28 bytes, -10.4 dB, order 2, strength 1.2, notch at 6500 Hz\n",
+      ),
+      (
+        "-o toy/. --rate 250000 --volume 29",
+        "dog: 64 bytes, -34.7 dB, order 3, strength 1.4, notch at 9500 Hz\n",
+      ),
+    ] {
+      printed = run_command("pack takes/dog.wav --each {flags}").stdout
+      expect printed.starts_with(first_line) and printed.ends_with("\nPreviews: dog.wav\n")
+    }
+  })
+}
+
 test "the first sound's file that isn't a preview is the last refusal with 2" with scenarios {
   at_header = each(Occupant.nothing, Occupant.link_to_nothing)
   with_tool(() => {
@@ -805,7 +824,7 @@ test "no recording is replaced by any sound's preview, wherever it's listed" wit
 test "with --each, a pack may use a copy of a preview, or another file in its folder"
     with scenarios {
   with_tool(() => {
-    for path in ["toy/beep.wav", "toy/Big Dog.wav"] { write_file(path, beep()) }
+    for path in ["toy/beep.wav", "toy/Big Dog.wav"] { write_file(path, mark.added_to(beep())) }
     expect_each_saved([("'toy/Big Dog.wav'", "big_dog"), ("beep.wav", "beep")])
   })
 }
@@ -820,7 +839,12 @@ test "whatever is at a preview's name, --each changes just the pack's files, or 
     file_details.make_symlink("toy", "shortcut")
     at_header.put_at("toy/sounds.h", :packed)
     at_own.put_at("toy/tone.wav", :packed)
-    if at_header is :file {
+    if at_own is :file | :hard_link {
+      expect_refused(
+        "pack beep.wav tone.wav -o {folder} --each",
+        refusal("tone.wav isn't a preview"),
+      )
+    } else if at_header is :file {
       expect_each_saved([("beep.wav", "beep"), ("tone.wav", "tone")], folder: folder)
     } else {
       expect_refused("pack beep.wav tone.wav -o {folder} --each", CommandResult {

@@ -105,10 +105,10 @@ refused 2 "moo.wav isn't a preview" pack chirp moo --each
 
 # Nor is one that appears while the pack waits for a recording.
 rm toy/moo.wav
-timeout 60 sh -c 'exec > pipe; cp tone.wav toy/moo.wav; cat tone.wav' &
+timeout 60 sh -c 'exec > pipe; echo mine > toy/moo.wav; cat tone.wav' &
 "$PROGRAM" pack moo pipe -o toy --each > report 2> message && exit 1
 [ "$(cat message)" = "buzzer: moo.wav isn't a preview" ]
-cmp tone.wav toy/moo.wav
+[ "$(cat toy/moo.wav)" = mine ]
 
 # Without --each, there's no such preview to read back.
 "$PROGRAM" pack meow -o toy > report
