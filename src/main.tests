@@ -425,6 +425,37 @@ test "a pack prints each sound, and then the totals" with scenarios {
   })
 }
 
+test "a recording that's off center is trimmed and played about its center" with scenarios {
+  with_tool(() => {
+    rest = List.filled(60, 8224)
+    swing: List<Int> = [12_336, 8224, 4112, 8224]
+    write_file("peep.wav", recording_of(rest + swing + swing + rest))
+    write_file(
+      "tap.wav",
+      recording_of(List.filled(100, 0) + [4150, 4150, 4150] + List.filled(153, 0)),
+    )
+    stdout = """
+      peep: 268 bytes, -14.3 dB, order 2, strength 2.0
+      tap: 256 bytes, -10.8 dB, order 2, strength 2.0, notch at 6500 Hz
+      Rate: 100,000 pulses a second
+      Flash: 524 of 16,777,216 bytes
+
+      """
+    expect run_command("pack peep.wav tap.wav -o toy --trim 10 --rate 100000 --volume 55")
+      == CommandResult { stdout }
+  })
+}
+
+test "a steady level is refused as silent" with scenarios {
+  with_tool(() => {
+    write_file("steady.wav", recording_of([8224; 8]))
+    expect_refused(
+      "file steady.wav -o toy",
+      refusal("the recording is silent, or its channels cancel"),
+    )
+  })
+}
+
 test "a pack's bad options are refused" with scenarios {
   with_tool(() => {
     for flag in ["--fit 3", "--fit 16777217", "--clock 99999", "--clock 1000000001", "--trim 51"] {
@@ -708,7 +739,7 @@ test "--each replaces any preview that the program saved" with scenarios {
 
 test "--each replaces a preview again at another rate and volume" with scenarios {
   with_tool(() => {
-    write_file("takes/dog.wav", recording_of([0, 4112, 0, -4112, 0, 4112, 0, -4112]))
+    write_file("takes/dog.wav", recording_of([8224, 12_336, 8224, 4112, 8224, 12_336, 8224, 4112]))
     for (flags, first_line) in [
       (
         "-o toy --rate 100000 --volume 58",

@@ -121,6 +121,14 @@ Flash: 46,936 of 50,000 bytes
 record("moo", bytes(128 + round(3 * math.sin(n / 3)) for n in range(4410)), 44_100, width=1)
 check({"./moo": "moo", dog: "big_dog_2"}, ["--rate", 123_457], 123_457)
 
+# One that's off center doesn't leave the buzzer on.
+hum = [1100 + round(1000 * math.sin(math.tau * 440 * n / 48_000)) for n in range(48_000)]
+record("tone.wav", struct.pack("<48000h", *hum), 48_000)
+assert run("pack", "tone.wav", "-o", "toy", "--fit", 16_384).returncode == 0
+pulses = compiled(["tone"]).split(b" ", 1)[1]
+share_on = bin(int.from_bytes(pulses, "big")).count("1") / (8 * len(pulses))
+assert abs(share_on - 0.5) < 0.01, share_on
+
 # One that's too long for any pulse file just doesn't fit, unless it's trimmed.
 record("long.wav", bytes([255]) + bytes([128]) * 43_000_000, 1000, width=1)
 result = run("pack", "long.wav", "-o", "none")
