@@ -144,9 +144,32 @@ test "one faint sample is found anywhere in a long silence" {
   }
 }
 
-// The ticket's rule, in whole numbers. Each block has a level for each channel.
+// The tickets' rules, in whole numbers. Each block has a level for each channel.
+
+// Each mixed sample less the center, times the number of blocks and of channels.
+fn about_center(blocks: [List<Int>]) -> List<Int> {
+  mixed = blocks.map(block => block.sum())
+  largest = mixed.map(level => level.abs()).max() else return []
+  sum = mixed.sum()
+  center = if 100 * sum.abs() <= 2 * largest * mixed.size { 0 } else { sum }
+  mixed.map(level => level * mixed.size - center)
+}
+
+// A sound is always scaled to the volume, so only its shape is played.
+fn shape_of(samples: [F32]) -> List<F32> {
+  peak = samples.map(sample => sample.abs()).max() else return []
+  samples.map(sample => if peak > 0.0 { sample / peak } else { sample })
+}
+
+fn played(recording: Recording) -> List<F32> { shape_of(recording.signal().to_sound().samples) }
+
+fn expect_played(recording: Recording, blocks: [List<Int>]) {
+  exact = about_center(blocks).map(level => F32(F64(level) / F64(blocks.size * blocks[0].size)))
+  expect played(recording) == shape_of(exact)
+}
+
 fn kept_blocks(blocks: [List<Int>], rate: Int, percent: Int) -> [List<Int>] {
-  mixed = blocks.map(block => block.sum().abs())
+  mixed = about_center(blocks).map(level => level.abs())
   largest = mixed.max() else return []
   first = mixed.find_where(level => 100 * level >= percent * largest) else panic("one is loud")
   last = mixed.find_last_where(level => 100 * level >= percent * largest) else panic("one is loud")
@@ -158,13 +181,58 @@ fn file_of(blocks: [List<Int>], bits: Int, channels: Int, rate: Int) -> List<u8>
   wav_file(format_body(1, u16(bits), u16(channels), u32(rate)), samples)
 }
 
+test "a recording is played about its center" (noise: List<i8>, offset: i32) {
+  (bits, channels) = (each(16, 24, 32), each(1..=3))
+  rest = each(0, 1, Int(offset) >> (33 - bits))
+  levels = (noise + [1, 0, 0, 0, 0, 0]).map(level => rest + level)
+  blocks = levels[..levels.size / channels * channels].chunks(channels).map(block => copy block)
+  expect_played(open(file_of(blocks, bits, channels, 8000)), blocks)
+}
+
+test "a mean of 2% of the largest sample stays, and the next one up is taken off" {
+  (bits, step) = each((8, 1), (16, 301), (24, 80_021), (32, 21_000_001))
+  (channels, sign, extra) = (each(1..=3), each(1, -1), each(0, 1))
+  var blocks = List.filled(100, List.filled(channels, 0))
+  for (at, level) in [(0, -100 * step), (7, 100 * step), (50, 100 * step), (60, 100 * step)] {
+    blocks[at][0] = sign * level
+  }
+
+  blocks[99][0] = sign * extra
+  recording = open(file_of(blocks, bits, channels, 8000))
+  expect (played(recording)[1] == 0.0) == (extra == 0)
+  expect_played(recording, blocks)
+}
+
+// A steady level is what would hold the buzzer on.
+test "however large or faint its floats are, little of a steady level is played" (
+  noise: List<i8>,
+  offset: i8,
+) {
+  (bits, unit) = each((32, 1.0), (32, 1.3e36), (32, 1.5e-45), (64, 0.1), (64, 1.5e-45))
+  swing = if bits == 32 { 1.0 } else { each(1.0, 1e-13) }
+  values = (noise + [0, 1]).map(level => (F64(offset) + swing * F64(level)) * unit)
+  stored = values.flat_map(value => if bits == 32 {
+    copy F32(value).bits().le_bytes()[..]
+  } else {
+    copy value.bits().le_bytes()[..]
+  })
+
+  file = wav_file(format_body(3, u16(bits)), stored)
+  if is_silent(file) { return }
+
+  shape = played(open(file))
+  expect shape.any(sample => sample.abs() == 1.0)
+  expect (shape.sum(sample => F64(sample)) / F64(shape.size)).abs() <= 0.020_001
+}
+
 test "a trimmed recording is one that holds just the kept samples" (noise: List<i8>, trim: Trim) {
   (bits, channels, rate) = (each(8, 16, 32), each(1..=3), each(1099, 1100))
+  rest = if bits == 8 { 0 } else { each(0, 13, -20_000) }
   silence = List.filled(each(0, 13) * channels, 0)
   levels = silence + noise[..noise.size / channels * channels].map(Int) + silence
-  blocks = levels.chunks(channels).map(block => copy block)
+  blocks = levels.chunks(channels).map(block => block.map(level => rest + level))
   expect open_trimmed(file_of(blocks, bits, channels, rate), trim).signal().to_sound()
-    == decode(file_of(kept_blocks(blocks, rate, trim), bits, channels, rate))
+    == open(file_of(kept_blocks(blocks, rate, trim), bits, channels, rate)).signal().to_sound()
 }
 
 test "a sample right on the threshold is loud, and the next one down isn't" {
