@@ -33,9 +33,11 @@ None.
 - A sound is padded with silence to a multiple of 32 pulses.
 - A recording is refused if it's empty. `file` also refuses one that, once trimmed, needs more
   pulses than the file's header can count. One that's both silent and too long is called silent.
-- Trimming judges a mixed sample before it's rounded to a 32-bit float. The comparison is in 64-bit
-  floats, which is exact for a recording of integers.
-- A bad sample is refused even where trimming would have cut it off.
+- The center, trimming and whether samples are equal all go by the mixed samples before they're
+  rounded to 32-bit floats. The arithmetic is in 64-bit floats, so a tie in a recording of integers
+  is exact, unless it has millions of samples of 32 bits, or hundreds of millions of 24.
+- A recording of one sample is silent, since its samples are all equal.
+- A bad sample is refused even where trimming would have cut it off, or all the others equal it.
 - `moo`, `meow` and `chirp` accept `--trim`, and ignore it.
 - The dot that starts a file's name isn't an extension, so `.wav` is named `_wav`.
 - A streamed recording whose last sample is incomplete gets the message that it would with its true

@@ -12,7 +12,10 @@ saves the best one's pulses with a preview to listen to.
 
 - The sound is `moo`, `meow`, `chirp` or `file WAV`. A WAV file may hold integers of 8 to 32 bits
   or floats of 32 or 64, at 1,000 to 1,000,000 samples a second. Its channels are mixed, and it's
-  refused as silent if every sample then rounds to zero as a 32-bit float.
+  refused as silent if its samples are then all equal, or all round to zero as 32-bit floats.
+- A recording is played with its center taken off every sample, since an offset could hold the
+  buzzer on. The center is the mean of the mixed samples, or zero if that's at most 2% of the
+  largest sample, ignoring signs. An offset that's smaller than that, or that drifts, stays.
 - A recording that's cut short is refused. But a recorder that streams leaves a placeholder for its
   data size, so one of 0x7fff0000 or more that's larger than what remains means "to the end". A
   recording of about 2 GB or more that really was cut short may therefore be accepted.
@@ -22,8 +25,9 @@ saves the best one's pulses with a preview to listen to.
   low rates with volumes under about 10, silence can be a smaller error than hiss. The lowest score
   still wins, with no warning, so the winner may hardly play the sound.
 - `--trim P`, from 1 to 50, cuts the quiet ends off a recording. It keeps everything from the first
-  sample that's at least P percent of the largest to the last, and up to 10 ms on each side. The
-  three calls are never trimmed.
+  sample that's at least P percent of the largest to the last, and up to 10 ms on each side. Both
+  are measured from the whole recording's center. What's kept is played as a recording of its own,
+  so about its own center. The three calls are never trimmed or centered.
 - The exit code is 2 for a bad option or recording, and 3 if the results can't be written.
 
 ## What it saves

@@ -239,12 +239,10 @@ fn open_recording(take contents: List<u8>, trim: Trim? = none) -> wav.Recording 
     fail Failure.bad_input("the recording is silent, or its channels cancel")
   }
 
-  recording = if trim is some(percent) {
-    wav.open_trimmed(contents, percent)
-  } else {
-    wav.open(contents)
-  }
+  // The kept samples are a recording of their own.
+  if trim is some(percent) { return open_recording(wav.trimmed(contents, percent)) }
 
+  recording = wav.open(contents)
   if recording.signal().size() == 0 { fail Failure.bad_input("the recording is empty") }
   recording
 }

@@ -60,7 +60,7 @@ fn expect_saved(command: Str, recording: [u8]) {
 test "the winner's pulses and their preview are saved" with scenarios {
   set_max_claim_steps(50_000_000)
   (flags, rate, volume) = each(("", 384_000, 50), (" --rate 200000 --volume 80", 200_000, 80))
-  frames = plain.frames(wav.decode(beep()), rate, volume)
+  frames = plain.frames(wav.open(beep()).signal().to_sound(), rate, volume)
   results = contest.hold(Stored { frames }, shaping.shapers(), rate)
   train = modulator.run_alone(frames, results.winner().setting.feedback(rate), Filter(rate)).pulses
   with_tool(() => {
@@ -201,7 +201,7 @@ fn stored_level(level: Int, tag: Int, bits: Int) -> List<u8> {
   copy (sign | u64(level.abs())).le_bytes()[..bits / 8]
 }
 
-test "a recording is silent just if its mixed samples all round to zero" (
+test "a recording is silent just if its mixed samples are equal or round to zero" (
   noise: List<i8>,
   at: Size,
 ) {
@@ -216,7 +216,7 @@ test "a recording is silent just if its mixed samples all round to zero" (
 
   // The faintest 32-bit float only survives if there's no other channel to share it with.
   rounds_to_zero = tag == 3 and (bits == 64 or weights.size > 1)
-  if nudge == 0 or rounds_to_zero {
+  if nudge == 0 or noise.is_empty() or rounds_to_zero {
     message = "the recording is silent, or its channels cancel"
     expect open_recording(file) fails Failure(:bad_input(message))
   } else {
@@ -224,14 +224,33 @@ test "a recording is silent just if its mixed samples all round to zero" (
   }
 }
 
+test "any steady level is silent, and one step from it isn't" (level: i8, at: Size) {
+  (bits, channels, size) = (each(8, 16, 24, 32), each(1, 2), each(2, 600))
+  var levels = List.filled(size * channels, level / 2 * 2.pow(bits - 8))
+  format = format_body(1, u16(bits), u16(channels))
+  trim: Trim? = each(none, some(5))
+  steady = wav_file(format, levels.flat_map(stored => stored_integer(stored, bits)))
+  message = "the recording is silent, or its channels cancel"
+  expect open_recording(steady, trim) fails Failure(:bad_input(message))
+
+  levels[at % levels.size] += 1
+  nudged = wav_file(format, levels.flat_map(stored => stored_integer(stored, bits)))
+  expect open_recording(nudged, trim).signal().to_sound().samples.any(sample => sample != 0.0)
+}
+
+// A 64-bit float with these bits, and then a zero.
+fn click_of(bits: u64) -> List<u8> {
+  wav_file(format_body(3, 64), concat([bits.le_bytes(), u64(0).le_bytes()]))
+}
+
 test "silence ends just above half of the faintest 32-bit float" with scenarios {
   half = F64(F32.from_bits(1)).bits() - (1 << 52)
   with_tool(() => {
-    write_file("in.wav", wav_file(format_body(3, 64), half.le_bytes()))
+    write_file("in.wav", click_of(half))
     expect_refused("file in.wav -o toy", refusal("the recording is silent, or its channels cancel"))
 
-    write_file("in.wav", wav_file(format_body(3, 64), (half + 1).le_bytes()))
-    expect_saved("file in.wav -o toy", wav_file(format_body(3, 64), F64(1).bits().le_bytes()))
+    write_file("in.wav", click_of(half + 1))
+    expect_saved("file in.wav -o toy", click_of(F64(1).bits()))
   })
 }
 
@@ -285,7 +304,7 @@ test "channels that cancel but for one step are played" with scenarios {
     write_file("toy/preview.wav", recording_of(start + [16_446], channels: 2))
     write_file("/dev/stdin", recording_of(start + [16_447], channels: 2))
     expect best_row(run_command("file /dev/stdin -o toy"))
-      == "1       -47.0 dB  order 3, strength 1.4, notch at 8000 Hz"
+      == "1       -47.3 dB  order 3, strength 1.3, notch at 8000 Hz"
   })
 }
 

@@ -5,20 +5,15 @@ import ./sound { SampleRate }
 pub type Trim = Int where 1 <= it <= 50
 
 // Returns where the kept samples start and end: at the first and last loud ones, with a margin.
-// `magnitude` may use any scale.
+// `magnitude` may use any scale, and `peak` is the largest that it returns.
 pub fn kept_range<E>(
   size: Size,
   rate: SampleRate,
   trim: Trim,
+  peak: F64,
   magnitude: fn(Size) -> F64 fails E,
 ) -> (Size, Size) {
   claim if succeeds { result.0 <= result.1 <= size }
-
-  var peak = 0.0
-  for at in 0..size {
-    next = magnitude(at)
-    if next > peak { peak = next }
-  }
 
   var first: Size = 0, end = size
   while first < end and is_quiet(magnitude(first), peak, trim) { first += 1 }

@@ -1,5 +1,6 @@
 // Reads and writes WAV files.
 import cursor
+import ./centering { Center, Survey }
 import ./sound { SampleRate, Samples, Signal, Sound }
 import ./trimming { Trim }
 
@@ -30,20 +31,22 @@ fn Format.is_read_in_place(self) -> Bool { @encoding is :signed16 and @channels 
 const integer_tag = 1
 const float_tag = 3
 const extensible_tag = 0xfffe
+const to_the_end: u32 = 0xffff_ffff
 
 // A program that writes to a pipe can't go back to fill in the size, and leaves a huge one. The
 // largest is never a true size, even if that many bytes remain.
 fn is_placeholder(size: u32, remaining: Size) -> Bool {
-  size == 0xffff_ffff or (size >= 0x7fff_0000 and size > remaining)
+  size == to_the_end or (size >= 0x7fff_0000 and size > remaining)
 }
 
 // Where a file's samples are, and how they're stored.
 type Layout { format: Format, start: Size, end: Size }
 
-// A file that has been checked. It's only decoded if its samples can't be read where they lie.
+// A file that has been checked. It's only decoded if its samples can't be played where they lie.
 pub type Recording = decoded(Sound) | in_place(InPlace)
 type InPlace { file: List<u8>, layout: Layout } where layout.start <= layout.end <= file.size
 
+// The recording's center is taken off its samples.
 pub fn open(take file: List<u8>) -> Recording {
   claim never panics
   claim if succeeds and result is :decoded(sound) {
@@ -51,40 +54,98 @@ pub fn open(take file: List<u8>) -> Recording {
   }
 
   layout = read_layout(file)
-  if layout.format.is_read_in_place() {
-    :in_place(InPlace { file, layout })
+  (format, samples) = (layout.format, file[layout.start..layout.end])
+  if format.is_read_in_place() {
+    centered(samples, format, survey(samples, format)) else :in_place(InPlace { file, layout })
   } else {
-    :decoded(decode(file))
+    (sound, found) = read_samples(samples, format, centering.zero, 1.0)
+    centered(samples, format, found) else :decoded(sound)
   }
 }
 
-// Like `open`, but holds on to just the samples that trimming keeps. The rest are still checked.
-pub fn open_trimmed(file: [u8], trim: Trim) -> Recording {
+// Returns none if the center is zero.
+fn centered(samples: [u8], format: Format, found: Survey) -> Recording? {
+  center = try found.center()
+
+  // Taking the center off could leave samples too large or too faint for 32-bit floats. Scaling by
+  // a power of two changes nothing else, since a sound is scaled to its volume anyway.
+  scale = power_of_two_in(found.high - found.low)
+  :decoded(read_samples(samples, format, center, scale).0)
+}
+
+// Returns the largest that's no more than `number`, or 1 for a zero.
+fn power_of_two_in(number: F64) -> F64 {
+  power = F64.from_bits(number.bits() & 0x7ff0_0000_0000_0000)
+  if power > 0.0 { power } else { 1.0 }
+}
+
+// Returns a file of just the samples that trimming keeps. The rest are still checked.
+pub fn trimmed(file: [u8], trim: Trim) -> List<u8> {
   claim never panics
-  claim if succeeds and result is :decoded(sound) {
-    every sample in sound.samples { sample.is_finite() }
-  }
 
   layout = read_layout(file)
-  (format, bytes) = (layout.format, file[layout.start..layout.end])
+  (format, samples) = (layout.format, file[layout.start..layout.end])
+  found = survey(samples, format)
+  center = found.center() else centering.zero
+  peak = max(center.height_of(found.low).abs(), center.height_of(found.high).abs())
   block_size = format.block_size()
-  (first, end) = trimming.kept_range(bytes.size / block_size, format.rate, trim, at => {
-    magnitude(bytes, format, at)
+  (first, end) = trimming.kept_range(samples.size / block_size, format.rate, trim, peak, at => {
+    center.height_of(total_at(samples, format, at)).abs()
   })
 
-  if format.is_read_in_place() {
-    kept = copy bytes[first * block_size..end * block_size]
-    :in_place(InPlace { layout: Layout { format, start: 0, end: kept.size }, file: kept })
-  } else {
-    :decoded(Sound { rate: format.rate, samples: copy decode(file).samples[first..end] })
-  }
+  // The size of the samples comes just before them.
+  concat([
+    file[..layout.start - 4],
+    to_the_end.le_bytes(),
+    samples[first * block_size..end * block_size],
+  ])
 }
 
-// This is of the channels' sum, which for integers is exact where a decoded sample may not be.
-inline fn magnitude(samples: [u8], format: Format, at: Size) -> F64 {
+// Looks at the channels' sums, which for integers are exact where a decoded sample may not be.
+fn survey(samples: [u8], format: Format) -> Survey {
+  if samples.is_empty() { return Survey.starting_at(0.0) }
+
+  var found = Survey.starting_at(total_at(samples, format, 0))
+  if format.is_read_in_place() {
+    // A piece is too short for its sum to overflow.
+    for piece in samples.chunks(1 << 16) { add_16_bits(edit found, piece, format) }
+    return found
+  }
+
+  var input = cursor.new(samples)
+  for _ in 0..samples.size / format.block_size() { found.add(add_channels(edit input, format)) }
+  if found.rise.is_nan() or not as_mixed(found.largest(), format).is_finite() {
+    fail Problem.bad_sample
+  }
+
+  found
+}
+
+// Like adding each of the channels' sums, but in vectors.
+simd fn add_16_bits(edit found: Survey, samples: [u8], format: Format) {
+  require samples.size <= 1 << 16
+
+  var sum = 0, low = i32.max_value(), high = i32.min_value()
+  if format.channels == 1 {
+    for at in 0..samples.size / 2 {
+      total = i32(i16.wrap(samples.load_le16(2 * at)))
+      (sum, low, high) = (sum + total, min(low, total), max(high, total))
+    }
+  } else {
+    for at in 0..samples.size / 4 {
+      both = i32.wrap(samples.load_le32(4 * at))
+      total = ((both <<% 16) >> 16) + (both >> 16)
+      (sum, low, high) = (sum + total, min(low, total), max(high, total))
+    }
+  }
+
+  count = samples.size / format.block_size()
+  found.add_many(count, F64(sum) / 32_768.0, F64(low) / 32_768.0, F64(high) / 32_768.0)
+}
+
+inline fn total_at(samples: [u8], format: Format, at: Size) -> F64 {
   var input = cursor.new(samples[at * format.block_size()..])
-  total = add_channels(edit input, format) catch cursor.Error(_) { fail Problem.cut_short }
-  total.abs()
+  add_channels(edit input, format)
 }
 
 pub fn Recording.signal(self) -> Signal {
@@ -108,40 +169,30 @@ pub fn decode(file: [u8]) -> Sound {
   }
 
   layout = read_layout(file)
-  read_samples(file[layout.start..layout.end], layout.format) catch cursor.Error(_) {
-    fail Problem.cut_short
-  }
+  read_samples(file[layout.start..layout.end], layout.format, centering.zero, 1.0).0
 }
 
-// Returns true if the file has samples, and they're all zero once mixed and rounded to 32-bit
-// floats.
+// Returns true if the file has samples, and once mixed they're all equal, or all round to zero
+// as 32-bit floats.
 pub fn is_silent(file: [u8]) -> Bool {
   claim never panics
 
   layout = read_layout(file)
-  var previous: [u8] = []
+  var previous: [u8] = [], low = F64.infinity(), high = -F64.infinity()
   for piece in file[layout.start..layout.end].chunks(256 * layout.format.block_size()) {
     // A long silence mostly repeats itself, and comparing is much quicker than mixing.
     if piece == previous { continue }
-    is_zero = mixes_to_zero(piece, layout.format) catch cursor.Error(_) { fail Problem.cut_short }
-    if not is_zero { return false }
+    found = survey(piece, layout.format)
+    (low, high) = (min(low, found.low), max(high, found.high))
+    if low < high and as_mixed(max(low.abs(), high.abs()), layout.format) != 0.0 { return false }
     previous = piece
   }
 
   layout.start < layout.end
 }
 
-fn mixes_to_zero(samples: [u8], format: Format) -> Bool {
-  var input = cursor.new(samples)
-  while not input.is_at_end() {
-    if as_mixed(add_channels(edit input, format), format) != 0.0 { return false }
-  }
-
-  true
-}
-
 fn read_layout(file: [u8]) -> Layout {
-  claim if succeeds { result.start <= result.end <= file.size }
+  claim if succeeds { 4 <= result.start <= result.end <= file.size }
 
   if file.size < 12 or not file.starts_with("RIFF") or not file[8..].starts_with("WAVE") {
     fail Problem.not_wav
@@ -152,7 +203,7 @@ fn read_layout(file: [u8]) -> Layout {
 
 fn read_chunks(file: [u8]) -> Layout {
   require file.size >= 12
-  claim if succeeds { result.start <= result.end <= file.size }
+  claim if succeeds { 4 <= result.start <= result.end <= file.size }
 
   var input = cursor.new(file[12..]), found: Format? = none
   loop {
@@ -195,22 +246,32 @@ table find_encoding(tag: u16, bits: u16) -> Encoding? {
   _               | _       => none
 }
 
-fn read_samples(chunk: [u8], format: Format) -> Sound {
-  var input = cursor.new(chunk), samples = List<F32>()
-  for _ in 0..chunk.size / format.block_size() {
-    sample = as_mixed(add_channels(edit input, format), format)
+// Takes `center` off the channels' sums, and divides them by `scale`. It surveys them as it goes,
+// which saves most recordings a second pass.
+fn read_samples(chunk: [u8], format: Format, center: Center, scale: F64) -> (Sound, Survey) {
+  divisor = center.count * F64(format.channels) * scale
+  var found = Survey.starting_at(if chunk.is_empty() { 0.0 } else { total_at(chunk, format, 0) })
+  var input = cursor.new(chunk), samples = List.filled(chunk.size / format.block_size(), F32(0))
+  for edit sample in samples {
+    total = add_channels(edit input, format)
+    found.add(total)
+    sample = F32(center.height_of(total) / divisor)
     if not sample.is_finite() { fail Problem.bad_sample }
-    samples.push(sample)
   }
 
-  Sound { rate: format.rate, samples }
+  (Sound { rate: format.rate, samples }, found)
 }
 
 inline fn as_mixed(total: F64, format: Format) -> F32 { F32(total / F64(format.channels)) }
 
 inline fn add_channels(edit input: cursor.Cursor, format: Format) -> F64 {
   var total = 0.0
-  for _ in 0..format.channels { total += read_sample(edit input, format.encoding) }
+  for _ in 0..format.channels {
+    total += read_sample(edit input, format.encoding) catch cursor.Error(_) {
+      fail Problem.cut_short
+    }
+  }
+
   total
 }
 

@@ -28,8 +28,7 @@ test "integers of any width from 8 to 32 bits are read and mixed" (noise: List<i
   mixed = levels.chunks(channels).map(block => F32(F64(block.sum()) / F64(channels * full_scale)))
   (width, count) = (u16(bits), u16(channels))
   for format in [format_body(1, width, count), extensible_body(1, width, count)] {
-    expect open(wav_file(format, samples)).signal().to_sound()
-      == Sound { rate: 8000, samples: mixed }
+    expect decode(wav_file(format, samples)) == Sound { rate: 8000, samples: mixed }
   }
 }
 
@@ -60,7 +59,8 @@ test "a size that overruns the file means its end just if it's 0x7fff0000 or mor
   } else if samples.size % (channels * bits / 8) != 0 {
     expect open(file) fails :damaged
   } else {
-    expect open(file).signal().to_sound() == decode(wav_file(format, samples))
+    expect decode(file) == decode(wav_file(format, samples))
+    expect open(file).signal().to_sound() == open(wav_file(format, samples)).signal().to_sound()
   }
 }
 
@@ -107,18 +107,27 @@ test "a written file has the standard header, and loud samples clip" {
   expect encode(Sound { rate: 8000, samples: [2.0, -2.0] }) == chunk("RIFF", body)
 }
 
+// As `open` gives a recording of 16 bits whose center is zero.
+fn in_place(file: [u8]) -> Recording { :in_place(InPlace { file, layout: read_layout(file) }) }
+
 test "samples that are read in place are the ones that decoding gives" (levels: List<i16>) {
   channels: u16 = each(1, 2, 3)
   var samples = List<u8>()
   for level in levels[..levels.size / channels * channels] { samples.put_le16(u16.wrap(level)) }
   file = wav_file(format_body(1, 16, channels), samples) + chunk("LIST", "after")
+  if channels <= 2 { expect in_place(file).signal().to_sound() == decode(file) }
+
+  totals = levels[..samples.size / 2].chunks(channels).map(block => block.sum(level => Int(level)))
+  largest = totals.map(total => total.abs()).max() else 0
+  is_centered = 100 * totals.sum().abs() <= 2 * largest * totals.size
   recording = open(file)
-  expect (recording is :in_place(_)) == (channels <= 2)
-  expect recording.signal().to_sound() == decode(file)
+  expect (recording is :in_place(_)) == (channels <= 2 and is_centered)
+  if is_centered { expect recording.signal().to_sound() == decode(file) }
 }
 
 test "any part of a recording can be read, with silence around it" {
-  recording = open(wav_file(format_body(1, 16, each(1, 2)), List.filled_by(200, at => u8(at + 1))))
+  recording =
+    in_place(wav_file(format_body(1, 16, each(1, 2)), List.filled_by(200, at => u8(at + 1))))
   whole = recording.signal().to_sound().samples
   start = each(-60, -3, 0, 7, 48, 99, 100, 200)
   var part = List.filled(40, F32(9))
@@ -175,6 +184,8 @@ fn kept_blocks(blocks: [List<Int>], rate: Int, percent: Int) -> [List<Int>] {
   last = mixed.find_last_where(level => 100 * level >= percent * largest) else panic("one is loud")
   blocks[max(first - rate / 100, 0)..=min(last + rate / 100, blocks.size - 1)]
 }
+
+fn open_trimmed(file: [u8], trim: Trim) -> Recording { open(trimmed(file, trim)) }
 
 fn file_of(blocks: [List<Int>], bits: Int, channels: Int, rate: Int) -> List<u8> {
   samples = blocks.flat_map(block => block.flat_map(level => stored_integer(level, bits)))
@@ -250,7 +261,27 @@ test "a sample right on the threshold is loud, and the next one down isn't" {
   }
 
   expect open_trimmed(file_of(blocks, bits, channels, 1000), trim).signal().to_sound()
-    == decode(file_of(blocks[20..=60], bits, channels, 1000))
+    == open(file_of(blocks[20..=60], bits, channels, 1000)).signal().to_sound()
+}
+
+// The center is a third above `rest`, so 1 is just 1% as far from it as 67 is.
+test "a sample right on the threshold is loud, wherever the center is" {
+  (bits, rest) = each((16, 30_001), (24, -8_000_003), (32, 2_000_000_011))
+  var blocks = List.filled(90, List.filled(1, rest))
+  for (at, level) in [(20, 1), (40, 67), (50, -38)] { blocks[at][0] += level }
+  expect decode(trimmed(file_of(blocks, bits, 1, 1000), 1))
+    == decode(file_of(blocks[10..=60], bits, 1, 1000))
+}
+
+test "a long recording at full scale has its exact center" {
+  (channels, level) = (each(1, 2), each(-32_768, 32_767))
+  blocks = List.filled_by(33_000, at => List.filled(channels, if at < 32_900 { level } else { 5 }))
+  expect_played(open(file_of(blocks, 16, channels, 8000)), blocks)
+}
+
+test "a steady level that's too large is a bad sample, and not silence" {
+  value = each(F64.infinity(), F64.nan(), -1e39)
+  expect is_silent(wav_file(format_body(3, 64), value.bits().le_bytes())) fails :bad_sample
 }
 
 test "floats are trimmed, and a bad one is refused even among those that are cut off" {
@@ -258,7 +289,7 @@ test "floats are trimmed, and a bad one is refused even among those that are cut
   samples[30] = -4.0
   good = samples.flat_map(sample => copy sample.bits().le_bytes()[..])
   format = format_body(3, 32, rate: 1000)
-  expect open_trimmed(wav_file(format, good), 3).signal().to_sound().samples == samples[20..=40]
+  expect decode(trimmed(wav_file(format, good), 3)).samples == samples[20..=40]
 
   bad = each(F32.nan(), F32.infinity()).bits().le_bytes()
   expect open_trimmed(wav_file(format, concat([bad, good])), 3) fails :bad_sample
