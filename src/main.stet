@@ -278,8 +278,6 @@ fn check_no_folder(path: Path) {
 
 // A linked pulses' file is the last reason that's given for a refusal.
 fn refuse_linked_pulses(outputs: Outputs) {
-  claim fails
-
   check_replaceable(outputs)
   fail Failure.linked_pulses(outputs.kind)
 }

@@ -9,6 +9,7 @@ const chunk_header: List<u8> = ['b', 'u', 'z', 'z', 4, 0, 0, 0]
 
 pub fn added_to(take file: List<u8>) -> List<u8> {
   require file.size >= 8
+  claim is_on(result)
 
   // Only the size in the file's first header changes, so the format and the samples don't.
   claim result.size == (old file).size + size
