@@ -214,6 +214,11 @@ test "a mean of 2% of the largest sample stays, and the next one up is taken off
   expect_played(recording, blocks)
 }
 
+fn is_balanced(samples: [F64]) -> Bool {
+  largest = samples.map(sample => sample.abs()).max() else 0.0
+  samples.sum().abs() / F64(samples.size) <= 0.020_001 * largest
+}
+
 // A steady level is what would hold the buzzer on.
 test "however large or faint its floats are, little of a steady level is played" (
   noise: List<i8>,
@@ -233,7 +238,18 @@ test "however large or faint its floats are, little of a steady level is played"
 
   shape = played(open(file))
   expect shape.any(sample => sample.abs() == 1.0)
-  expect (shape.sum(sample => F64(sample)) / F64(shape.size)).abs() <= 0.020_001
+
+  // One whose center is zero is played as it's decoded, and rounding a faint one can shift its
+  // mean.
+  expect is_balanced(shape.map(sample => F64(sample)))
+    or (bits == 64 and is_balanced(values) and shape == shape_of(decode(file).samples))
+}
+
+test "a faint recording whose mean is within 2% before it's rounded is played as it's decoded" {
+  levels = [-21, -53, 3] + List.filled(23, 2)
+  stored = levels.flat_map(level => copy (F64(level) * 1.5e-45).bits().le_bytes()[..])
+  file = wav_file(format_body(3, 64), stored)
+  expect open(file).signal().to_sound() == decode(file)
 }
 
 test "a trimmed recording is one that holds just the kept samples" (noise: List<i8>, trim: Trim) {
