@@ -9,8 +9,8 @@ None.
 3. The lowest score wins. Simple thresholding always takes part, so the winner is never worse.
 4. The pulses that are saved are the winner's, and the preview is the sound of those pulses.
 5. My recording is never overwritten, and a damaged one gets a message instead of a crash.
-6. A run that's refused for a recording, for a pack's names or size, or for what's at the name of one
-   of its files, creates, changes and removes nothing.
+6. A run that's refused for a recording, for a pack's names or size, or for what's at the name of
+   one of its files, creates, changes and removes nothing.
 7. After a run that exits with 0, its files hold its results, and no other file has changed. They're
    sounds.h and sounds.wav for a pack, plus each of its sounds' NAME.wav with `--each`, and
    otherwise pulses.bin and preview.wav.

@@ -19,6 +19,8 @@ saves the best one's pulses with a preview to listen to.
 - A recording that's cut short is refused. But a recorder that streams leaves a placeholder for its
   data size, so one of 0x7fff0000 or more that's larger than what remains means "to the end". A
   recording of about 2 GB or more that really was cut short may therefore be accepted.
+- Tags after a streamed recording's samples are played as sound, since nothing says where the
+  samples end. In any other recording, samples beyond the stated data size are dropped.
 - `--rate` is pulses per second, from 100,000 to 1,000,000. It's 384,000 by default. Below about
   200,000, expect a lot of hiss.
 - `--volume` is the sound's peak, as a percentage of the buzzer's swing. It's 50 by default. At
@@ -113,8 +115,9 @@ The command runs these in their place:
 
 On four cores with AVX-512, five seconds of sound take about 20 ms and 6.5 MB, and ten minutes take
 2.5 s and 240 MB. Most of that time is the modulators', at about 13 cycles a pulse. With only AVX2,
-it takes twice as long. A pack that fills 16 MB takes about 1.5 s and 270 MB. Trimming takes about
-10 ns for each of the recording's samples.
+it takes twice as long. A pack that fills 16 MB takes about 1.5 s and 270 MB. Trimming takes up to
+about 10 ns for each of the recording's samples. Taking a center off takes about 5 ns, and 4 more
+bytes of memory.
 
 ## What's proved and what's tested
 src/model.stet says what a modulator does, and src/sound_model.stet what the levels and the preview
@@ -147,11 +150,15 @@ Proved, for every input:
 - A run saves or removes nothing but its own outputs. It takes the folder's lock, sees that
   pulses.bin (for a pack, sounds.h) isn't a link, removes the previews that it replaces, saves the
   pulses and then saves the previews. Each step waits for the last to succeed.
+- Nothing is saved or removed until the run has seen that there's no folder at any of its names, and
+  has found the mark in each ordinary file at a NAME.wav. That it reads the right file for the mark
+  is only tested.
+- Every preview that's saved has the mark, and adding it changes neither the format nor a sample.
 - Nothing is saved until each recording that the run reads has been seen to be none of its outputs,
   and a piped one to differ from them all. Telling a pipe from an ordinary file, and getting the
   files' sizes, bytes and inodes, are only tested.
-- Opening a WAV file, trimming it and reading its samples can't panic, and never give a sample
-  that's infinite or not a number.
+- Opening a WAV file, trimming it, centering it and reading its samples can't panic, and never give
+  a sample that's infinite or not a number.
 
 Where the proofs stop:
 - (*) These suppose that the library call that shares the work among the cores only passes jobs and
@@ -164,9 +171,10 @@ Where the proofs stop:
   and causes no panic, and that the cores leave no job undone, are only tested.
 - The plain code and the fast code use the same settings, hearing filter, sinc function and WAV
   writer, so their agreeing says nothing about those.
-- They don't cover another program changing the folder during a run. A link that's made in the
-  middle of a save isn't noticed. Nor, always, is a NAME.wav that appears while a pack is reading:
-  if one of the pack's later recordings is a link to it, that recording can be overwritten.
+- They don't cover another program changing the folder during a run. A link or a take that's put
+  there in the middle of a save isn't noticed. Nor, always, is a preview that appears at a NAME.wav
+  while a pack is reading: if one of the pack's later recordings is a link to it, that recording can
+  be overwritten.
 
 Only tested:
 - The scores measure what they should: the winner's printed score and its lead match the spectrum of
@@ -179,7 +187,10 @@ Only tested:
   done, so two runs don't mix their files.
 - Each refusal has its own message and exit code, comes in the right order and changes nothing. A
   run that succeeds changes no other file, whatever links are in the folder.
-- A recording is refused as silent just if all of its mixed samples round to zero.
+- A recording is played whatever links lead to it, and `-o toy/.` is the same as `-o toy`.
+- A file that isn't marked, or was edited since, isn't taken for a preview.
+- A recording is refused as silent just if its mixed samples are all equal, or all round to zero.
+- A recording is played about the center described above, however large or faint its samples are.
 - A recording's samples are read correctly, and are the same in place as decoded. A streamed one's
   are the same as with its true size.
 - Trimming keeps just the samples described above, and gives the results of a recording of those.

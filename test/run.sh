@@ -51,8 +51,13 @@ for target in preview.wav ../copy.wav ../gone /dev/null; do
   head -c 100 tone.wav | refused 2 "can't use the recording: it ends too soon" file /dev/stdin
 done
 
-# A linked preview.wav is itself replaced.
+# A folder there costs no preview either.
 rm toy/pulses.bin
+mkdir toy/pulses.bin
+refused 3 "\"toy/pulses.bin\": it's a folder" moo
+rmdir toy/pulses.bin
+
+# A linked preview.wav is itself replaced.
 mv toy/preview.wav kept.wav
 ln -s ../kept.wav toy/preview.wav
 "$PROGRAM" moo -o toy > report
