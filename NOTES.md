@@ -4,24 +4,21 @@
 None.
 
 ## Rules that must always hold
-1. Each modulator gives exactly the pulses and the score that it would give alone, in a plain loop.
-2. A modulator that goes unstable changes nothing for the others, and never wins.
-3. The lowest score wins. Simple thresholding always takes part, so the winner is never worse.
-4. The pulses that are saved are the winner's, and the preview is the sound of those pulses.
-5. My recording is never overwritten, and a damaged one gets a message instead of a crash.
+1. Each modulator gives exactly the pulses and the score that it would give alone, in a plain loop,
+   even if others go unstable.
+2. The lowest score wins, and a modulator that goes unstable never does. Simple thresholding always
+   takes part, so the winner is never worse.
+3. The pulses that are saved are the winner's, and the preview is the sound of those pulses.
+4. My recording is never overwritten, and nor is any ordinary file at a NAME.wav that isn't a
+   preview.
+5. A damaged recording gets a message instead of a crash.
 6. A run that's refused for a recording, for a pack's names or size, or for what's at the name of
    one of its files, creates, changes and removes nothing.
-7. After a run that exits with 0, its files hold its results, and no other file has changed. They're
-   sounds.h and sounds.wav for a pack, plus each of its sounds' NAME.wav with `--each`, and
-   otherwise pulses.bin and preview.wav.
+7. After a run that exits with 0, its files hold its results, and no other file has changed.
 8. A pack never exceeds `--fit`, and no higher allowed rate would have fitted.
-9. Each packed sound has exactly the pulses, score and preview that it gets alone, with the same
-   rate, volume and trim.
+9. With or without `--each`, each packed sound has exactly the pulses, score and preview that it
+   gets alone, with the same rate, volume and trim. Its NAME.wav is that preview, byte for byte.
 10. A trimmed recording gives exactly the results of one that holds just the kept samples.
-11. Each NAME.wav is byte for byte the preview.wav that its sound gets alone, with the pack's rate,
-    volume and trim.
-12. `--each` changes nothing in sounds.h, sounds.wav or the other printed lines.
-13. `--each` never replaces an ordinary file at a NAME.wav that isn't a preview.
 
 ## Other rules
 - A modulator is unstable if, at the end of any frame of 32 pulses, the input to its comparator is
@@ -31,21 +28,19 @@ None.
 - Below about 200,000 pulses a second, a few of the preview's samples can overshoot and are clipped.
   The pulses aren't affected.
 - A sound is padded with silence to a multiple of 32 pulses.
-- A recording is refused if it's empty. `file` also refuses one that, once trimmed, needs more
-  pulses than the file's header can count. One that's both silent and too long is called silent.
+- A recording with no samples is refused as empty, and one with a single sample as silent. `file`
+  also refuses one that, once trimmed, needs more pulses than the file's header can count. One
+  that's both silent and too long is called silent.
 - The center, trimming and whether samples are equal all go by the mixed samples before they're
   rounded to 32-bit floats. The arithmetic is in 64-bit floats, so a tie in a recording of integers
   is exact, unless it has millions of samples of 32 bits, or hundreds of millions of 24.
-- A recording of one sample is silent, since its samples are all equal.
 - A bad sample is refused even where trimming would have cut it off, or all the others equal it.
-- `moo`, `meow` and `chirp` accept `--trim`, and ignore it.
 - The dot that starts a file's name isn't an extension, so `.wav` is named `_wav`.
 - A streamed recording whose last sample is incomplete gets the message that it would with its true
   size: "its format is missing, or doesn't fit its samples".
 - A recording counts as piped if it comes from anything but an ordinary file.
-- A recording is compared with what each of the run's files leads to, even outside the folder. If a
-  preview can't be followed, as with a loop of links, the run exits with 3 as soon as it has read a
-  recording.
+- If any preview can't be followed to compare it with a recording, the run exits with 3 as soon as
+  it has read one.
 - A pipe or a device at a NAME.wav holds no take, so it's itself replaced, as a link is. A file
   there that can't be read ends the run with 3.
 - A folder at one of a run's names is reported before a linked pulses.bin or sounds.h. A pipe or a
