@@ -6,10 +6,12 @@ import ./calls { Call }
 import ./contest
 import ./flash { ClockRate, Fit, Limits }
 import ./mark
+import ./outputs { Kind, Outputs, taken_names }
 import ./pack { Pack, Part }
 import ./pack_files
 import ./preview
 import ./pulses { PulseRate }
+import ./refusal { Refusal }
 import ./report
 import ./sound { Volume }
 import ./trimming { Trim }
@@ -47,21 +49,6 @@ Options is cli.Cli {
   clock as "--clock HZ"
 }
 
-// A run saves two files to its folder: the pulses and their preview. With `--each`, it also saves
-// the own preview of each sound in `names`.
-type Outputs { folder: Path, kind: Kind, names: List<Text> = [] }
-
-// These sounds' own previews would replace sounds.wav, or the preview of a pulses.bin.
-const taken_names: List<Text> = ["sounds", "preview"]
-
-table Kind | pulses_name: Str {
-  alone    | "pulses.bin"
-  packed   | "sounds.h"
-}
-
-// The ways that a run is refused. It fails with an `io.Error` if its results can't be written.
-type Failure = bad_input(Text) | linked_pulses(Kind)
-
 // Only `save` writes files. A lone sound's are its winner's pulses, at the rate of its contest.
 claim never uses files except [files.read, save]
 claim never uses save except [save_alone, save_pack]
@@ -85,8 +72,8 @@ spec fn are_recordings_apart(outputs: Outputs) -> Bool {
   every io.read(recording, _) returned contents {
     is_known_apart(outputs.pulses_path(), recording, contents)
       and is_known_apart(outputs.preview_path(), recording, contents)
-      and every name in outputs.names {
-        if outputs.own_target(name) returns output {
+      and every name in outputs.own_names() {
+        if own_target(outputs, name) returns output {
           is_known_apart(output, recording, contents) or is_other_file(output, recording)
         }
       }
@@ -110,7 +97,7 @@ spec fn is_known_apart(output: Path, recording: Path, contents: [u8]) -> Bool {
 
 // Each own preview has been looked at, and any file that was there is among these.
 spec fn has_own_ids(ids: Set<FileId>, outputs: Outputs) -> Bool {
-  every name in outputs.names { has_id_of(ids, outputs.own_target(name)) }
+  every name in outputs.own_names() { has_id_of(ids, own_target(outputs, name)) }
 }
 
 spec fn has_id_of(ids: Set<FileId>, output: Path) -> Bool {
@@ -128,36 +115,18 @@ spec fn is_known_no_take(output: Path) -> Bool {
     or any kind_at(path) returned kind { path == output and kind != :file }
 }
 
-fn Outputs.pulses_path(self) -> Path {
-  match @kind {
-    :alone => "{@folder}/pulses.bin"
-    :packed => "{@folder}/sounds.h"
-  }
-}
-
-fn Outputs.preview_path(self) -> Path {
-  match @kind {
-    :alone => "{@folder}/preview.wav"
-    :packed => "{@folder}/sounds.wav"
-  }
-}
-
-fn Outputs.own_path(self, name: Str) -> Path { "{@folder}/{name}.wav" }
-
 // This follows a link that leaves the folder, so it's only for looking at what's there.
-fn Outputs.own_target(self, name: Str) -> Path { @own_path(name).any_links() }
+fn own_target(outputs: Outputs, name: Str) -> Path { outputs.own_path(name).any_links() }
 
-fn Outputs.targets(self) -> List<Path> {
-  claim result.size == 2 + @names.size
-    and result[0] == @pulses_path()
-    and result[1] == @preview_path()
-  claim every at, name in @names { result[2 + at] == @own_target(name) }
+fn targets(outputs: Outputs) -> List<Path> {
+  claim result.size == 2 + outputs.own_names().size
+    and result[0] == outputs.pulses_path()
+    and result[1] == outputs.preview_path()
+  claim every at, name in outputs.own_names() { result[2 + at] == own_target(outputs, name) }
 
-  [@pulses_path(), @preview_path()] + @names.map(name => @own_target(name))
+  [outputs.pulses_path(), outputs.preview_path()]
+    + outputs.own_names().map(name => own_target(outputs, name))
 }
-
-// With the slash, the folder itself is locked.
-fn Outputs.lock_path(self) -> Path { "{@folder}/" }
 
 // Returns none for anything but an ordinary file.
 fn file_size(path: Path) -> Int? {
@@ -193,8 +162,8 @@ fn check_apart(outputs: Outputs, recording: Path, contents: [u8]) -> Bool {
   claim if succeeds and not result {
     is_known_apart(outputs.pulses_path(), recording, contents)
       and is_known_apart(outputs.preview_path(), recording, contents)
-      and every name in outputs.names {
-        is_known_apart(outputs.own_target(name), recording, contents)
+      and every name in outputs.own_names() {
+        is_known_apart(own_target(outputs, name), recording, contents)
       }
   }
 
@@ -202,7 +171,7 @@ fn check_apart(outputs: Outputs, recording: Path, contents: [u8]) -> Bool {
     false
   }
 
-  paths = outputs.targets()
+  paths = targets(outputs)
   for done, output in paths {
     invariant has_linked_pulses
       or every at in 0..done { is_known_apart(paths[at], recording, contents) }
@@ -214,7 +183,7 @@ fn check_apart(outputs: Outputs, recording: Path, contents: [u8]) -> Bool {
     }
 
     if is_output {
-      fail Failure.bad_input("the results would overwrite the recording")
+      fail Refusal.bad_input("the results would overwrite the recording")
     }
   }
 
@@ -225,10 +194,10 @@ fn check_apart(outputs: Outputs, recording: Path, contents: [u8]) -> Bool {
 // with the outputs, and the caller has to refuse the run, once its other refusals have had their
 // turn.
 fn read_recording(path: Path, outputs: Outputs, trim: Trim?) -> (wav.Recording, Bool) {
-  contents = io.read(path) catch e { fail Failure.bad_input("{e}") }
+  contents = io.read(path) catch e { fail Refusal.bad_input("{e}") }
   has_linked_pulses = check_apart(outputs, path, contents)
   recording = open_recording(contents, trim) catch wav.Problem(problem) {
-    fail Failure.bad_input("can't use the recording: {problem.message}")
+    fail Refusal.bad_input("can't use the recording: {problem.message}")
   }
 
   (recording, has_linked_pulses)
@@ -236,14 +205,14 @@ fn read_recording(path: Path, outputs: Outputs, trim: Trim?) -> (wav.Recording, 
 
 fn open_recording(take contents: List<u8>, trim: Trim? = none) -> wav.Recording {
   if wav.is_silent(contents) {
-    fail Failure.bad_input("the recording is silent, or its channels cancel")
+    fail Refusal.bad_input("the recording is silent, or its channels cancel")
   }
 
   // The kept samples are a recording of their own.
   if trim is some(percent) { return open_recording(wav.trimmed(contents, percent)) }
 
   recording = wav.open(contents)
-  if recording.signal().size() == 0 { fail Failure.bad_input("the recording is empty") }
+  if recording.signal().size() == 0 { fail Refusal.bad_input("the recording is empty") }
   recording
 }
 
@@ -260,33 +229,33 @@ fn holds_preview(path: Path) -> Bool {
 
 // Refuses a run if what's at the name of one of its files mustn't be replaced.
 fn check_replaceable(outputs: Outputs) {
-  for name in outputs.names {
+  for name in outputs.own_names() {
     path = outputs.own_path(name)
     if kind_at(path) == :file and not holds_preview(path) {
-      fail Failure.bad_input("{name}.wav isn't a preview")
+      fail Refusal.bad_input("{name}.wav isn't a preview")
     }
   }
 
   check_no_folder(outputs.pulses_path())
   check_no_folder(outputs.preview_path())
-  for name in outputs.names { check_no_folder(outputs.own_path(name)) }
+  for name in outputs.own_names() { check_no_folder(outputs.own_path(name)) }
 }
 
 fn check_no_folder(path: Path) {
-  if kind_at(path) == :folder { fail io.error(path, :is_folder) }
+  if kind_at(path) == :folder { fail Refusal.blocked("{io.error(path, :is_folder)}") }
 }
 
 // A linked pulses' file is the last reason that's given for a refusal.
 fn refuse_linked_pulses(outputs: Outputs) {
   check_replaceable(outputs)
-  fail Failure.linked_pulses(outputs.kind)
+  fail Refusal.blocked("{outputs.pulses_name()} is a link")
 }
 
 fn read_alone(path: Path, folder: Path, rate: PulseRate, trim: Trim?) -> wav.Recording {
   outputs = Outputs { folder, kind: :alone }
   (recording, has_linked_pulses) = read_recording(path, outputs, trim)
   if recording.signal().size_at(rate) > pulses.max_pulses {
-    fail Failure.bad_input("the recording is too long for a pulse file")
+    fail Refusal.bad_input("the recording is too long for a pulse file")
   }
 
   if has_linked_pulses { refuse_linked_pulses(outputs) }
@@ -296,10 +265,11 @@ fn read_alone(path: Path, folder: Path, rate: PulseRate, trim: Trim?) -> wav.Rec
 // A preview always belongs to the pulses beside it. So runs take turns, and remove the previews
 // that they replace first, in case they're cut short.
 fn save(outputs: Outputs, pulse_file: [u8], preview_file: [u8], own_files: [List<u8>]) {
-  require own_files.size == outputs.names.size
+  require own_files.size == outputs.own_names().size
   claim never uses files except [files.read, io.make_folders, io.lock, io.remove, io.save]
   claim before io.remove(path, _) {
-    (path == outputs.preview_path() or any name in outputs.names { path == outputs.own_path(name) })
+    (path == outputs.preview_path()
+        or any name in outputs.own_names() { path == outputs.own_path(name) })
       and io.lock(outputs.lock_path()) returned _
   }
 
@@ -317,26 +287,26 @@ fn save(outputs: Outputs, pulse_file: [u8], preview_file: [u8], own_files: [List
   claim before io.remove(_, _) {
     (any kind_at(path) returned none | some(:file) { path == outputs.pulses_path() })
       and is_known_no_folder(outputs.preview_path())
-      and every name in outputs.names { is_known_no_folder(outputs.own_path(name)) }
+      and every name in outputs.own_names() { is_known_no_folder(outputs.own_path(name)) }
   }
 
   // Nor until each ordinary file at an own preview's name has been seen to be a preview.
   claim before io.remove(_, _) {
     after io.lock returned _ {
-      every name in outputs.names { is_known_no_take(outputs.own_path(name)) }
+      every name in outputs.own_names() { is_known_no_take(outputs.own_path(name)) }
     }
   }
 
   claim before io.save(_, _, _) {
     io.remove(outputs.preview_path()) returned _
-      and every name in outputs.names { io.remove(outputs.own_path(name)) returned _ }
+      and every name in outputs.own_names() { io.remove(outputs.own_path(name)) returned _ }
   }
 
   claim before io.save(path, contents, _) {
     (path == outputs.pulses_path() and contents == pulse_file)
       or (io.save(outputs.pulses_path()) returned _
         and ((path == outputs.preview_path() and contents == preview_file)
-          or any at, name in outputs.names {
+          or any at, name in outputs.own_names() {
             path == outputs.own_path(name) and contents == own_files[at]
           }))
   }
@@ -344,7 +314,7 @@ fn save(outputs: Outputs, pulse_file: [u8], preview_file: [u8], own_files: [List
   claim if succeeds {
     io.save(outputs.pulses_path()) returned _
       and io.save(outputs.preview_path()) returned _
-      and every name in outputs.names { io.save(outputs.own_path(name)) returned _ }
+      and every name in outputs.own_names() { io.save(outputs.own_path(name)) returned _ }
   }
 
   io.make_folders(outputs.folder)
@@ -352,17 +322,17 @@ fn save(outputs: Outputs, pulse_file: [u8], preview_file: [u8], own_files: [List
   check_replaceable(outputs)
   match kind_at(outputs.pulses_path()) {
     none | some(:file) => {}
-    some(:link) => fail Failure.linked_pulses(outputs.kind)
-    else => fail io.error(outputs.pulses_path(), :not_file)
+    some(:link) => fail Refusal.blocked("{outputs.pulses_name()} is a link")
+    else => fail Refusal.blocked("{io.error(outputs.pulses_path(), :not_file)}")
   }
 
   // The last removal syncs the folder, for all of them.
-  for name in outputs.names { io.remove(outputs.own_path(name), durable: false) }
+  for name in outputs.own_names() { io.remove(outputs.own_path(name), durable: false) }
   io.remove(outputs.preview_path())
 
   io.save(outputs.pulses_path(), pulse_file)
   io.save(outputs.preview_path(), preview_file)
-  for at, name in outputs.names { io.save(outputs.own_path(name), own_files[at]) }
+  for at, name in outputs.own_names() { io.save(outputs.own_path(name), own_files[at]) }
 }
 
 fn save_alone(folder: Path, train: [u32], rate: PulseRate) {
@@ -390,19 +360,19 @@ fn save_pack(outputs: Outputs, built: Pack) {
 
   preview_file = mark.added_to(pack_files.previews(built))
   own_files = List.filled_by(
-    outputs.names.size,
+    outputs.own_names().size,
     at => mark.added_to(preview.encode(built.sounds[at].results.winning_pulses, built.rate)),
   )
   save(outputs, pack_files.c_header(built), preview_file, own_files)
 }
 
 // The files that the own previews would replace.
-fn Outputs.own_ids(self, has_linked_pulses: Bool) -> Set<FileId> {
-  claim if succeeds and not has_linked_pulses { has_own_ids(result, self) }
+fn find_own_ids(outputs: Outputs, has_linked_pulses: Bool) -> Set<FileId> {
+  claim if succeeds and not has_linked_pulses { has_own_ids(result, outputs) }
 
   var ids = Set<FileId>()
-  for name in @names {
-    found = file_id(@own_target(name)) catch e {
+  for name in outputs.own_names() {
+    found = file_id(own_target(outputs, name)) catch e {
       if has_linked_pulses { continue }
       fail e
     }
@@ -435,17 +405,17 @@ fn read_part(
   (recording, has_linked_pulses) = read_recording(
     sound.path(),
     if is_ruled_out {
-      Outputs { folder: outputs.folder, kind: outputs.kind, names: [name] }
+      Outputs { folder: outputs.folder, kind: :packed_each([name]) }
     } else {
       outputs
     },
     trim,
-  ) catch Failure(:bad_input(message)) {
-    fail Failure.bad_input("{name}: {message}")
+  ) catch Refusal(:bad_input(message)) {
+    fail Refusal.bad_input("{name}: {message}")
   }
 
-  if not is_ruled_out and not outputs.names.is_empty() {
-    own_ids = outputs.own_ids(has_linked_pulses)
+  if not is_ruled_out and not outputs.own_names().is_empty() {
+    own_ids = find_own_ids(outputs, has_linked_pulses)
   }
 
   (Part { name, recording }, has_linked_pulses)
@@ -453,14 +423,14 @@ fn read_part(
 
 // Returns all of the sounds, which fit at the lowest rate, or else refuses the pack.
 fn read_parts(sounds: [cli.File], outputs: Outputs, limits: Limits, trim: Trim?) -> List<Part> {
-  if sounds.size > pack.max_sounds { fail Failure.bad_input("too many sounds") }
-  lowest_rate = limits.lowest_rate() else fail Failure.bad_input("no rate divides the clock")
+  if sounds.size > pack.max_sounds { fail Refusal.bad_input("too many sounds") }
+  lowest_rate = limits.lowest_rate() else fail Refusal.bad_input("no rate divides the clock")
   if pack.first_repeat(sounds.map(sound => pack.name_of(sound.text()))) is some(name) {
-    fail Failure.bad_input("two sounds are named {name}")
+    fail Refusal.bad_input("two sounds are named {name}")
   }
 
-  if outputs.names.first_where(name => taken_names.has(name)) is some(name) {
-    fail Failure.bad_input("the name {name} is taken")
+  if outputs.own_names().first_where(name => taken_names.has(name)) is some(name) {
+    fail Refusal.bad_input("the name {name} is taken")
   }
 
   var parts = List<Part>(), needed = 0, has_linked_pulses = false
@@ -481,7 +451,7 @@ fn read_parts(sounds: [cli.File], outputs: Outputs, limits: Limits, trim: Trim?)
   }
 
   if needed > limits.fit {
-    fail Failure.bad_input("the sounds need at least {needed.with_commas()} bytes")
+    fail Refusal.bad_input("the sounds need at least {needed.with_commas()} bytes")
   }
 
   if has_linked_pulses { refuse_linked_pulses(outputs) }
@@ -492,19 +462,19 @@ fn run_pack(sounds: [cli.File], folder: Path, options: Options) {
   claim if succeeds { save_pack returned _ }
   claim before save_pack(outputs, saved) {
     outputs.folder == folder
-      and outputs.kind is :packed
+      and outputs.kind is not :alone
       and saved.sounds.size == sounds.size <= 10_000
-      and outputs.names.size == if options.each { sounds.size } else { 0 }
+      and outputs.own_names().size == if options.each { sounds.size } else { 0 }
   }
 
   // Each own preview has its sound's name, which is no other sound's, and isn't another preview's.
   claim before save_pack(outputs, saved) {
-    every at, name in outputs.names {
+    every at, name in outputs.own_names() {
       at < saved.sounds.size
         and saved.sounds[at].name == name
         and name != "sounds"
         and name != "preview"
-        and not outputs.names[..at].has(name)
+        and not outputs.own_names()[..at].has(name)
     }
   }
 
@@ -514,19 +484,19 @@ fn run_pack(sounds: [cli.File], folder: Path, options: Options) {
     clock: options.clock,
   }
 
-  names: List<Text> = if options.each {
-    sounds.map(sound => pack.name_of(sound.text()))
+  kind: Kind = if options.each {
+    :packed_each(sounds.map(sound => pack.name_of(sound.text())))
   } else {
-    []
+    :packed
   }
 
-  outputs = Outputs { folder, kind: :packed, names }
+  outputs = Outputs { folder, kind }
   parts = read_parts(sounds, outputs, limits, options.trim)
   built = pack.build(parts, limits, options.volume) else panic("they fit at the lowest rate")
   save_pack(outputs, built)
   io.with_stdout(print => {
     print(report.pack_text(built, limits.fit))
-    if options.each { print(report.previews_text(names)) }
+    if outputs.kind is :packed_each(names) { print(report.previews_text(names)) }
   })
 }
 
@@ -563,8 +533,8 @@ fn main() -> u8 {
   options = cli.read<Options>("buzzer") catch e { return cli.report(e) }
   run(options) catch failure {
     return match failure {
-      Failure(:bad_input(message)) => report_error(2, message)
-      Failure(:linked_pulses(kind)) => report_error(3, "{kind.pulses_name} is a link")
+      Refusal(:bad_input(message)) => report_error(2, message)
+      Refusal(:blocked(message)) => report_error(3, message)
       io.Error(e) => report_error(3, "{e}")
     }
   }

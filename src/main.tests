@@ -218,7 +218,7 @@ test "a recording is silent just if its mixed samples are equal or round to zero
   rounds_to_zero = tag == 3 and (bits == 64 or weights.size > 1)
   if nudge == 0 or noise.is_empty() or rounds_to_zero {
     message = "the recording is silent, or its channels cancel"
-    expect open_recording(file) fails Failure(:bad_input(message))
+    expect open_recording(file) fails Refusal(:bad_input(message))
   } else {
     expect open_recording(file).signal().size() == noise.size + 1
   }
@@ -231,7 +231,7 @@ test "any steady level is silent, and one step from it isn't" (level: i8, at: Si
   trim: Trim? = each(none, some(5))
   steady = wav_file(format, levels.flat_map(stored => stored_integer(stored, bits)))
   message = "the recording is silent, or its channels cancel"
-  expect open_recording(steady, trim) fails Failure(:bad_input(message))
+  expect open_recording(steady, trim) fails Refusal(:bad_input(message))
 
   levels[at % levels.size] += 1
   nudged = wav_file(format, levels.flat_map(stored => stored_integer(stored, bits)))
