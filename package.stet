@@ -4,4 +4,5 @@ stet 55 sha384:26ddffcae810c9e652173bd82c143449b901fbec22662ef3d37be99e9c436ea6b
 limits src/main.stet
   may read anything  // A recording or a preview may be a link to anywhere.
   may edit $--out
-  only src/main may use files
+  only src/saving may use files except files.read
+  only src/main, src/obstacles, src/saving may use files.read

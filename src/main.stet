@@ -5,14 +5,13 @@ import system
 import ./calls { Call }
 import ./contest
 import ./flash { ClockRate, Fit, Limits }
-import ./mark
+import ./obstacles
 import ./outputs { Kind, Outputs, taken_names }
-import ./pack { Pack, Part }
-import ./pack_files
-import ./preview
+import ./pack { Part }
 import ./pulses { PulseRate }
 import ./refusal { Refusal }
 import ./report
+import ./saving { save_alone, save_pack }
 import ./sound { Volume }
 import ./trimming { Trim }
 import ./wav
@@ -50,8 +49,8 @@ Options is cli.Cli {
 }
 
 // Only `save` writes files. A lone sound's are its winner's pulses, at the rate of its contest.
-claim never uses files except [files.read, save]
-claim never uses save except [save_alone, save_pack]
+claim never uses files except [files.read, saving.save]
+claim never uses saving.save except [save_alone, save_pack]
 claim never uses save_pack except [run_pack]
 
 claim before save_alone(_, train, rate) {
@@ -66,7 +65,7 @@ claim before save_pack(_, saved) {
 }
 
 // Nothing is saved to a folder until no recording can be one of the run's files.
-claim before save(outputs, _, _, _) { are_recordings_apart(outputs) }
+claim before saving.save(outputs, _, _, _) { are_recordings_apart(outputs) }
 
 spec fn are_recordings_apart(outputs: Outputs) -> Bool {
   every io.read(recording, _) returned contents {
@@ -104,15 +103,6 @@ spec fn has_id_of(ids: Set<FileId>, output: Path) -> Bool {
   any file_id(path) returned found {
     path == output and if found is some(id) { ids.has(id) }
   }
-}
-
-spec fn is_known_no_folder(output: Path) -> Bool {
-  any kind_at(path) returned kind { path == output and kind != :folder }
-}
-
-spec fn is_known_no_take(output: Path) -> Bool {
-  holds_preview(output) returned true
-    or any kind_at(path) returned kind { path == output and kind != :file }
 }
 
 // This follows a link that leaves the folder, so it's only for looking at what's there.
@@ -154,9 +144,6 @@ fn holds_recording(output: Path, recording: Path, contents: [u8]) -> Bool {
   is_piped and file_size(output) == contents.size and read_output(output) == contents
 }
 
-fn kind_at(path: Path) -> system.FileKind? { io.stat_no_follow(path)?.kind }
-fn is_link(path: Path) -> Bool { kind_at(path) == :link }
-
 // Refuses a recording that the run would overwrite, and returns whether the pulses' file is a link.
 fn check_apart(outputs: Outputs, recording: Path, contents: [u8]) -> Bool {
   claim if succeeds and not result {
@@ -167,10 +154,7 @@ fn check_apart(outputs: Outputs, recording: Path, contents: [u8]) -> Bool {
       }
   }
 
-  has_linked_pulses = is_link(outputs.pulses_path()) catch io.Error { reason: :not_folder, .. } {
-    false
-  }
-
+  has_linked_pulses = obstacles.has_linked_pulses(outputs)
   paths = targets(outputs)
   for done, output in paths {
     invariant has_linked_pulses
@@ -216,39 +200,10 @@ fn open_recording(take contents: List<u8>, trim: Trim? = none) -> wav.Recording 
   recording
 }
 
-// A recording may be huge, so it's only read whole if it ends as a preview does.
-fn holds_preview(path: Path) -> Bool {
-  claim if succeeds and result {
-    any io.File.read_all returned contents { mark.is_on(contents) }
-  }
-
-  file = io.open(path)
-  ending = file.read_exact(max(file.size() - mark.size, 0), mark.size) else return false
-  mark.may_be(ending) and mark.is_on(file.read_all())
-}
-
-// Refuses a run if what's at the name of one of its files mustn't be replaced.
-fn check_replaceable(outputs: Outputs) {
-  for name in outputs.own_names() {
-    path = outputs.own_path(name)
-    if kind_at(path) == :file and not holds_preview(path) {
-      fail Refusal.bad_input("{name}.wav isn't a preview")
-    }
-  }
-
-  check_no_folder(outputs.pulses_path())
-  check_no_folder(outputs.preview_path())
-  for name in outputs.own_names() { check_no_folder(outputs.own_path(name)) }
-}
-
-fn check_no_folder(path: Path) {
-  if kind_at(path) == :folder { fail Refusal.blocked("{io.error(path, :is_folder)}") }
-}
-
 // A linked pulses' file is the last reason that's given for a refusal.
 fn refuse_linked_pulses(outputs: Outputs) {
-  check_replaceable(outputs)
-  fail Refusal.blocked("{outputs.pulses_name()} is a link")
+  obstacles.check(outputs)
+  fail obstacles.link_refusal(outputs)
 }
 
 fn read_alone(path: Path, folder: Path, rate: PulseRate, trim: Trim?) -> wav.Recording {
@@ -260,110 +215,6 @@ fn read_alone(path: Path, folder: Path, rate: PulseRate, trim: Trim?) -> wav.Rec
 
   if has_linked_pulses { refuse_linked_pulses(outputs) }
   recording
-}
-
-// A preview always belongs to the pulses beside it. So runs take turns, and remove the previews
-// that they replace first, in case they're cut short.
-fn save(outputs: Outputs, pulse_file: [u8], preview_file: [u8], own_files: [List<u8>]) {
-  require own_files.size == outputs.own_names().size
-  claim never uses files except [files.read, io.make_folders, io.lock, io.remove, io.save]
-  claim before io.remove(path, _) {
-    (path == outputs.preview_path()
-        or any name in outputs.own_names() { path == outputs.own_path(name) })
-      and io.lock(outputs.lock_path()) returned _
-  }
-
-  // A save would follow a link to some other file. So once it's this run's turn, the pulses' file
-  // has to be seen not to be one.
-  claim before io.remove(_, _) {
-    after io.lock returned _ {
-      any io.stat_no_follow(path) returned found {
-        path == outputs.pulses_path() and found?.kind != :link
-      }
-    }
-  }
-
-  // Nothing is removed until it's clear that nothing at the files' names will stop the save.
-  claim before io.remove(_, _) {
-    (any kind_at(path) returned none | some(:file) { path == outputs.pulses_path() })
-      and is_known_no_folder(outputs.preview_path())
-      and every name in outputs.own_names() { is_known_no_folder(outputs.own_path(name)) }
-  }
-
-  // Nor until each ordinary file at an own preview's name has been seen to be a preview.
-  claim before io.remove(_, _) {
-    after io.lock returned _ {
-      every name in outputs.own_names() { is_known_no_take(outputs.own_path(name)) }
-    }
-  }
-
-  claim before io.save(_, _, _) {
-    io.remove(outputs.preview_path()) returned _
-      and every name in outputs.own_names() { io.remove(outputs.own_path(name)) returned _ }
-  }
-
-  claim before io.save(path, contents, _) {
-    (path == outputs.pulses_path() and contents == pulse_file)
-      or (io.save(outputs.pulses_path()) returned _
-        and ((path == outputs.preview_path() and contents == preview_file)
-          or any at, name in outputs.own_names() {
-            path == outputs.own_path(name) and contents == own_files[at]
-          }))
-  }
-
-  claim if succeeds {
-    io.save(outputs.pulses_path()) returned _
-      and io.save(outputs.preview_path()) returned _
-      and every name in outputs.own_names() { io.save(outputs.own_path(name)) returned _ }
-  }
-
-  io.make_folders(outputs.folder)
-  _lock = io.lock(outputs.lock_path())
-  check_replaceable(outputs)
-  match kind_at(outputs.pulses_path()) {
-    none | some(:file) => {}
-    some(:link) => fail Refusal.blocked("{outputs.pulses_name()} is a link")
-    else => fail Refusal.blocked("{io.error(outputs.pulses_path(), :not_file)}")
-  }
-
-  // The last removal syncs the folder, for all of them.
-  for name in outputs.own_names() { io.remove(outputs.own_path(name), durable: false) }
-  io.remove(outputs.preview_path())
-
-  io.save(outputs.pulses_path(), pulse_file)
-  io.save(outputs.preview_path(), preview_file)
-  for at, name in outputs.own_names() { io.save(outputs.own_path(name), own_files[at]) }
-}
-
-fn save_alone(folder: Path, train: [u32], rate: PulseRate) {
-  claim if succeeds { save returned _ }
-  claim before save(outputs, pulse_file, preview_file, _) {
-    outputs == Outputs { folder, kind: :alone }
-      and pulse_file == pulses.encode(train, rate)
-      and preview_file == mark.added_to(preview.encode(train, rate))
-  }
-
-  preview_file = mark.added_to(preview.encode(train, rate))
-  save(Outputs { folder, kind: :alone }, pulses.encode(train, rate), preview_file, [])
-}
-
-fn save_pack(outputs: Outputs, built: Pack) {
-  claim if succeeds { save returned _ }
-  claim before save(saved_to, pulse_file, preview_file, own_files) {
-    saved_to == outputs
-      and pulse_file == pack_files.c_header(built).bytes
-      and preview_file == mark.added_to(pack_files.previews(built))
-      and every at, file in own_files {
-        file == mark.added_to(preview.encode(built.sounds[at].results.winning_pulses, built.rate))
-      }
-  }
-
-  preview_file = mark.added_to(pack_files.previews(built))
-  own_files = List.filled_by(
-    outputs.own_names().size,
-    at => mark.added_to(preview.encode(built.sounds[at].results.winning_pulses, built.rate)),
-  )
-  save(outputs, pack_files.c_header(built), preview_file, own_files)
 }
 
 // The files that the own previews would replace.

@@ -2,6 +2,7 @@
 import file_details
 import server/scenarios { CommandResult, read_file_bytes, run_command, write_file }
 import ./hearing { Filter }
+import ./mark
 import ./modulator
 import ./plain
 import ./shaping
