@@ -4,49 +4,17 @@ import io
 import system
 import ./calls { Call }
 import ./contest
-import ./flash { ClockRate, Fit, Limits }
+import ./flash { Limits }
 import ./obstacles
+import ./options { Options }
 import ./outputs { Kind, Outputs, taken_names }
 import ./pack { Part }
 import ./pulses { PulseRate }
 import ./refusal { Refusal }
 import ./report
 import ./saving { save_alone, save_pack }
-import ./sound { Volume }
 import ./trimming { Trim }
 import ./wav
-
-// Turns an animal call into on-off pulses for a toy buzzer.
-data Options {
-  source: Source,
-  out: cli.File,  // the folder for the pulses and their preview
-  rate: PulseRate = 384_000,  // pulses per second, or for pack, the most
-  volume: Volume = 50,  // the sound's peak, as a percentage of the buzzer's swing
-  trim: Trim?,  // cut off a recording's ends that are under this percentage of its peak
-  fit: Fit?,  // for pack, the most bytes that the pulses may take
-  clock: ClockRate?,  // for pack, the chip's clock, which the rate has to divide
-  each: Bool,  // for pack, also save each sound's preview as NAME.wav
-}
-  where source is :pack(_) or (fit is none and clock is none),
-    "--fit and --clock are only for pack",
-    source is :pack(_) or not each, "--each is only for pack"
-
-type Source =
-  | moo                  // synthesize a cow
-  | meow                 // synthesize a cat
-  | chirp                // synthesize a bird
-  | file(wav: cli.File)  // read a WAV file
-  | pack(sound: Sounds)  // fit calls and WAV files into sounds.h
-
-type Sounds = List<cli.File> where it.size > 0
-
-Options is cli.Cli {
-  source as "COMMAND",
-  out as "-o --out FOLDER",
-  trim as "--trim P",
-  fit as "--fit BYTES",
-  clock as "--clock HZ"
-}
 
 // Only `save` writes files. A lone sound's are its winner's pulses, at the rate of its contest.
 claim never uses files except [files.read, saving.save]
@@ -329,12 +297,7 @@ fn run_pack(sounds: [cli.File], folder: Path, options: Options) {
     }
   }
 
-  limits = Limits {
-    fit: options.fit else flash.max_fit,
-    top_rate: options.rate,
-    clock: options.clock,
-  }
-
+  limits = options.limits()
   kind: Kind = if options.each {
     :packed_each(sounds.map(sound => pack.name_of(sound.text())))
   } else {
@@ -351,16 +314,8 @@ fn run_pack(sounds: [cli.File], folder: Path, options: Options) {
   })
 }
 
-// A Path that ends in `/.` turns invalid when a slash is added, so that ending is left off.
-fn folder_path(out: cli.File) -> Path {
-  var name = out.text()
-  while name.strip_suffix("/.") is some(shorter) { name = shorter }
-  size = if name.is_empty() { "/".size } else { name.size }
-  "{out.setting().part_at(0, size) else panic("it's cut at a slash")}"
-}
-
 fn run(options: Options) {
-  folder = folder_path(options.out)
+  folder = options.folder()
   (rate, volume) = (options.rate, options.volume)
   results = match options.source {
     :moo => contest.hold_on(Call.moo.sound().signal(), rate, volume)
