@@ -5,4 +5,4 @@ limits src/main.stet
   may read anything  // A recording or a preview may be a link to anywhere.
   may edit $--out
   only src/saving may use files except files.read
-  only src/main, src/obstacles, src/saving may use files.read
+  only src/guarding, src/obstacles, src/saving may use files.read

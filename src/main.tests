@@ -1,6 +1,7 @@
 // These tests run the real main on a simulated machine.
 import file_details
 import server/scenarios { CommandResult, read_file_bytes, run_command, write_file }
+import ./guarding { open_recording }
 import ./hearing { Filter }
 import ./mark
 import ./modulator
