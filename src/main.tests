@@ -6,9 +6,12 @@ import ./hearing { Filter }
 import ./mark
 import ./modulator
 import ./plain
+import ./pulses
 import ./shaping
 import ./signals { Stored }
 import ./sound { Sound }
+import ./trimming { Trim }
+import ./wav
 import ./wav_files { chunk, format_body, stored_integer, wav_file }
 
 fn beep() -> List<u8> {

@@ -10,8 +10,8 @@ import ./pulses { PulseRate }
 
 // A preview always belongs to the pulses beside it. So runs take turns, and remove the previews
 // that they replace first, in case they're cut short.
-fn save(outputs: Outputs, pulse_file: [u8], preview_file: [u8], own_files: [List<u8>]) {
-  require own_files.size == outputs.own_names().size
+fn save(outputs: Outputs, pulse_file: [u8], preview_file: [u8], own_files: Map<Text, List<u8>>) {
+  require every name in outputs.own_names() { own_files.has(name) }
   claim never uses files except [files.read, io.make_folders, io.lock, io.remove, io.save]
   claim before io.remove(path, _) {
     (path == outputs.preview_path()
@@ -52,8 +52,8 @@ fn save(outputs: Outputs, pulse_file: [u8], preview_file: [u8], own_files: [List
     (path == outputs.pulses_path() and contents == pulse_file)
       or (io.save(outputs.pulses_path()) returned _
         and ((path == outputs.preview_path() and contents == preview_file)
-          or any at, name in outputs.own_names() {
-            path == outputs.own_path(name) and contents == own_files[at]
+          or any name in outputs.own_names() {
+            path == outputs.own_path(name) and contents == own_files[name]
           }))
   }
 
@@ -73,7 +73,7 @@ fn save(outputs: Outputs, pulse_file: [u8], preview_file: [u8], own_files: [List
 
   io.save(outputs.pulses_path(), pulse_file)
   io.save(outputs.preview_path(), preview_file)
-  for at, name in outputs.own_names() { io.save(outputs.own_path(name), own_files[at]) }
+  for name in outputs.own_names() { io.save(outputs.own_path(name), own_files[name]) }
 }
 
 pub fn save_alone(folder: Path, train: [u32], rate: PulseRate) {
@@ -85,7 +85,7 @@ pub fn save_alone(folder: Path, train: [u32], rate: PulseRate) {
   }
 
   preview_file = mark.added_to(preview.encode(train, rate))
-  save(Outputs { folder, kind: :alone }, pulses.encode(train, rate), preview_file, [])
+  save(Outputs { folder, kind: :alone }, pulses.encode(train, rate), preview_file, Map())
 }
 
 pub fn save_pack(outputs: Outputs, built: Pack) {
@@ -94,15 +94,22 @@ pub fn save_pack(outputs: Outputs, built: Pack) {
     saved_to == outputs
       and pulse_file == pack_files.c_header(built).bytes
       and preview_file == mark.added_to(pack_files.previews(built))
-      and every at, file in own_files {
-        file == mark.added_to(preview.encode(built.sounds[at].results.winning_pulses, built.rate))
+      and every name, file in own_files {
+        any packed in built.sounds {
+          packed.name == name
+            and file == mark.added_to(preview.encode(packed.results.winning_pulses, built.rate))
+        }
       }
   }
 
   preview_file = mark.added_to(pack_files.previews(built))
-  own_files = List.filled_by(
-    outputs.own_names().size,
-    at => mark.added_to(preview.encode(built.sounds[at].results.winning_pulses, built.rate)),
-  )
+  own_files = if outputs.kind is :packed_each(_) { own_previews(built) } else { Map() }
   save(outputs, pack_files.c_header(built), preview_file, own_files)
+}
+
+// Each sound's own preview, by its name.
+fn own_previews(built: Pack) -> Map<Text, List<u8>> {
+  Map.of(built.sounds, packed => {
+    (packed.name, mark.added_to(preview.encode(packed.results.winning_pulses, built.rate)))
+  })
 }
