@@ -2,9 +2,9 @@
 import io
 import ./obstacles
 import ./outputs { Outputs }
+import ./recording { Recording }
 import ./refusal { Refusal }
 import ./trimming { Trim }
-import ./wav
 
 // Each recording that has been read was seen to be none of the outputs.
 pub spec fn are_recordings_apart(outputs: Outputs) -> Bool {
@@ -50,7 +50,7 @@ fn Guard.pass_over(self, problem: io.Error) {
 // with all of the own previews, and so is any that `is_ruled_out` can't answer for. Doing that for
 // the rest would take minutes in a large pack, so each is compared with just the one for its own
 // `name`, which is the likeliest to have appeared since `own_ids` were found.
-pub fn Guard.open(edit self, path: Path, name: Str?, trim: Trim?) -> wav.Recording {
+pub fn Guard.open(edit self, path: Path, name: Str?, trim: Trim?) -> Recording {
   contents = io.read(path) catch e { fail Refusal.bad_input("{e}") }
   if obstacles.has_linked_pulses(@outputs) { @has_linked_pulses = true }
 
@@ -58,32 +58,13 @@ pub fn Guard.open(edit self, path: Path, name: Str?, trim: Trim?) -> wav.Recordi
   @check_apart(@outputs.preview_path(), path, contents)
   if name is some(own_name) and @is_ruled_out(path) {
     @check_apart(own_target(@outputs, own_name), path, contents)
-    return open_or_refuse(contents, trim)
+    return recording.open(contents, trim)
   }
 
   for other in @outputs.own_names() { @check_apart(own_target(@outputs, other), path, contents) }
-  opened = open_or_refuse(contents, trim)
+  opened = recording.open(contents, trim)
   if @outputs.kind is :packed_each(_) { @own_ids = @find_own_ids() }
   opened
-}
-
-fn open_or_refuse(take contents: List<u8>, trim: Trim?) -> wav.Recording {
-  open_recording(contents, trim) catch wav.Problem(problem) {
-    fail Refusal.bad_input("can't use the recording: {problem.message}")
-  }
-}
-
-pub fn open_recording(take contents: List<u8>, trim: Trim? = none) -> wav.Recording {
-  if wav.is_silent(contents) {
-    fail Refusal.bad_input("the recording is silent, or its channels cancel")
-  }
-
-  // The kept samples are a recording of their own.
-  if trim is some(percent) { return open_recording(wav.trimmed(contents, percent)) }
-
-  recording = wav.open(contents)
-  if recording.signal().size() == 0 { fail Refusal.bad_input("the recording is empty") }
-  recording
 }
 
 // This follows a link that leaves the folder, so it's only for looking at what's there.

@@ -1,18 +1,17 @@
 // These tests run the real main on a simulated machine.
 import file_details
 import server/scenarios { CommandResult, read_file_bytes, run_command, write_file }
-import ./guarding { open_recording }
 import ./hearing { Filter }
 import ./mark
 import ./modulator
 import ./plain
 import ./pulses
+import ./recording
 import ./shaping
 import ./signals { Stored }
 import ./sound { Sound }
-import ./trimming { Trim }
 import ./wav
-import ./wav_files { chunk, format_body, stored_integer, wav_file }
+import ./wav_files { decode, format_body, stored_integer, wav_file }
 
 fn beep() -> List<u8> {
   wav.encode(Sound { rate: 8000, samples: List.filled_by(24, at => (F32(at) / 2.0).sin()) })
@@ -65,7 +64,7 @@ fn expect_saved(command: Str, recording: [u8]) {
 test "the winner's pulses and their preview are saved" with scenarios {
   set_max_claim_steps(50_000_000)
   (flags, rate, volume) = each(("", 384_000, 50), (" --rate 200000 --volume 80", 200_000, 80))
-  frames = plain.frames(wav.open(beep()).signal().to_sound(), rate, volume)
+  frames = plain.frames(recording.open(beep()).signal().to_sound(), rate, volume)
   results = contest.hold(Stored { frames }, shaping.shapers(), rate)
   train = modulator.run_alone(frames, results.winner().setting.feedback(rate), Filter(rate)).pulses
   with_tool(() => {
@@ -196,51 +195,6 @@ test "silence and channels that cancel are refused" with scenarios {
     write_file("in.wav", recording)
     expect_refused("file in.wav -o toy", refusal("the recording is silent, or its channels cancel"))
   })
-}
-
-// A level of 1 is the faintest that the encoding can hold. A float's 0 is stored as negative zero.
-fn stored_level(level: Int, tag: Int, bits: Int) -> List<u8> {
-  if tag == 1 { return stored_integer(level, bits) }
-
-  sign = if level <= 0 { u64(1) << (bits - 1) } else { 0 }
-  copy (sign | u64(level.abs())).le_bytes()[..bits / 8]
-}
-
-test "a recording is silent just if its mixed samples are equal or round to zero" (
-  noise: List<i8>,
-  at: Size,
-) {
-  (tag, bits) = each((1, 8), (1, 16), (1, 24), (1, 32), (3, 32), (3, 64))
-  weights: List<Int> = each([0], [1, -1], [1, 1, -2])
-  nudge = each(-1..=1)
-  var levels = (noise + [0]).flat_map(number => weights.map(weight => number / 4 * weight))
-  levels[at % levels.size] += nudge
-  format = format_body(u16(tag), u16(bits), u16(weights.size))
-  file = wav_file(format, levels.flat_map(level => stored_level(level, tag, bits)))
-    + chunk("LIST", "after")
-
-  // The faintest 32-bit float only survives if there's no other channel to share it with.
-  rounds_to_zero = tag == 3 and (bits == 64 or weights.size > 1)
-  if nudge == 0 or noise.is_empty() or rounds_to_zero {
-    message = "the recording is silent, or its channels cancel"
-    expect open_recording(file) fails Refusal(:bad_input(message))
-  } else {
-    expect open_recording(file).signal().size() == noise.size + 1
-  }
-}
-
-test "any steady level is silent, and one step from it isn't" (level: i8, at: Size) {
-  (bits, channels, size) = (each(8, 16, 24, 32), each(1, 2), each(2, 600))
-  var levels = List.filled(size * channels, level / 2 * 2.pow(bits - 8))
-  format = format_body(1, u16(bits), u16(channels))
-  trim: Trim? = each(none, some(5))
-  steady = wav_file(format, levels.flat_map(stored => stored_integer(stored, bits)))
-  message = "the recording is silent, or its channels cancel"
-  expect open_recording(steady, trim) fails Refusal(:bad_input(message))
-
-  levels[at % levels.size] += 1
-  nudged = wav_file(format, levels.flat_map(stored => stored_integer(stored, bits)))
-  expect open_recording(nudged, trim).signal().to_sound().samples.any(sample => sample != 0.0)
 }
 
 // A 64-bit float with these bits, and then a zero.
@@ -737,7 +691,7 @@ fn lookalikes(saved: [u8], at: Size, change: u8) -> List<List<u8>> {
     copy saved[..at % saved.size],
     concat([saved, [change]]),
     concat([beep(), saved]),
-    wav.encode(wav.decode(saved)),
+    wav.encode(decode(saved)),
   ]
 }
 

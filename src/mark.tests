@@ -1,6 +1,6 @@
 import ./sound { Sound }
 import ./wav
-import ./wav_files { chunk }
+import ./wav_files { chunk, decode }
 
 fn sound_of(levels: [i16]) -> Sound {
   Sound { rate: 48_000, samples: levels.map(level => F32(level) / 32_768.0) }
@@ -10,7 +10,7 @@ test "the mark is one more chunk, and the sound stays the same" (levels: List<i1
   plain_file = wav.encode(sound_of(levels))
   marked = added_to(plain_file)
   expect marked == chunk("RIFF", concat([plain_file[8..], chunk("buzz", marked.last_items(4))]))
-  expect wav.decode(marked) == sound_of(levels)
+  expect decode(marked) == sound_of(levels)
   expect is_on(marked) and not is_on(plain_file)
 }
 

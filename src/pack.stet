@@ -3,13 +3,13 @@ import ./bank
 import ./contest { Results }
 import ./flash { Length, Limits }
 import ./pulses { PulseRate }
+import ./recording { Recording }
 import ./sound { Volume }
 import ./sound_model { levels_of }
-import ./wav
 
 pub const max_sounds = 10_000
 
-pub data Part { name: Text, recording: wav.Recording }
+pub data Part { name: Text, recording: Recording }
 pub data Packed { name: Text, results: Results }
 pub data Pack { rate: PulseRate, sounds: List<Packed> }
 

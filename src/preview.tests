@@ -1,8 +1,9 @@
 import random
+import ./wav_files { decode }
 
 test "the preview follows the share of pulses that are on" {
   (word, level) = each((0xffff_ffff, 0.7), (0xeeee_eeee, 0.35), (0xaaaa_aaaa, 0.0), (0, -0.7))
-  sound = wav.decode(encode(List.filled(30, u32(word)), 384_000))
+  sound = decode(encode(List.filled(30, u32(word)), 384_000))
   expect sound.rate == 48_000 and sound.samples.size == 120
   expect F64(sound.samples[60]).is_near(level, 0.001)
 }

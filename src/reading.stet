@@ -6,11 +6,11 @@ import ./guarding { Guard, with_guard }
 import ./outputs { Outputs, taken_names }
 import ./pack { Part }
 import ./pulses { PulseRate }
+import ./recording { Recording }
 import ./refusal { Refusal }
 import ./trimming { Trim }
-import ./wav
 
-pub fn read_alone(path: Path, folder: Path, rate: PulseRate, trim: Trim?) -> wav.Recording {
+pub fn read_alone(path: Path, folder: Path, rate: PulseRate, trim: Trim?) -> Recording {
   with_guard(Outputs { folder, kind: :alone }, (edit guard) => {
     recording = guard.open(path, none, trim)
     if recording.signal().size_at(rate) > pulses.max_pulses {
@@ -62,7 +62,7 @@ pub fn read_parts(sounds: [Listed], outputs: Outputs, limits: Limits, trim: Trim
   })
 }
 
-fn Listed.open(self, edit guard: Guard, trim: Trim?) -> wav.Recording {
+fn Listed.open(self, edit guard: Guard, trim: Trim?) -> Recording {
   if Call.from_name(@argument.text()) is some(call) { return :decoded(call.sound()) }
 
   guard.open(@argument.path(), @name, trim) catch Refusal(:bad_input(message)) {

@@ -1,27 +1,32 @@
-// Finds the part of a recording that's worth keeping.
-import ./sound { SampleRate }
+// Cuts the quiet ends off a recording.
+import ./centering { Center }
+import ./survey { Survey }
+import ./wav { Blocks }
 
 // How loud a sample has to be, as a percentage of the largest.
 pub type Trim = Int where 1 <= it <= 50
 
-// Returns where the kept samples start and end: at the first and last loud ones, with a margin.
-// `magnitude` may use any scale, and `peak` is the largest that it returns.
-pub fn kept_range<E>(
-  size: Size,
-  rate: SampleRate,
-  trim: Trim,
-  peak: F64,
-  magnitude: fn(Size) -> F64 fails E,
-) -> (Size, Size) {
-  claim if succeeds { result.0 <= result.1 <= size }
+// Keeps the blocks from the first loud one to the last, with a margin.
+pub fn trimmed(blocks: Blocks, found: Survey, trim: Trim) -> Blocks {
+  claim never panics
 
-  var first: Size = 0, end = size
-  while first < end and is_quiet(magnitude(first), peak, trim) { first += 1 }
-  while first < end and is_quiet(magnitude(end - 1), peak, trim) { end -= 1 }
+  center = Center(found)
+  peak = max(loudness(found.low, center), loudness(found.high, center))
+  var first: Size = 0, end = blocks.size()
+  while first < end and is_quiet(loudness(blocks.total_at(first), center), peak, trim) {
+    first += 1
+  }
 
-  margin = rate / 100
-  (max(first - margin, 0), min(end + margin, size))
+  while first < end and is_quiet(loudness(blocks.total_at(end - 1), center), peak, trim) {
+    end -= 1
+  }
+
+  margin = blocks.rate() / 100
+  blocks.part(max(first - margin, 0), min(end + margin, blocks.size()))
 }
 
+// It's only for comparing with another from the same center.
+fn loudness(total: F64, center: Center) -> F64 { center.height_times_count(total).abs() }
+
 // Dividing would round, and could lose a sample that's right on the threshold.
-fn is_quiet(magnitude: F64, peak: F64, trim: Trim) -> Bool { 100.0 * magnitude < F64(trim) * peak }
+fn is_quiet(level: F64, peak: F64, trim: Trim) -> Bool { 100.0 * level < F64(trim) * peak }

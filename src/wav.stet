@@ -1,8 +1,6 @@
 // Reads and writes WAV files.
 import cursor
-import ./centering { Center, Survey }
 import ./sound { SampleRate, Samples, Signal, Sound }
-import ./trimming { Trim }
 
 pub table Problem | message: LogLine {
   not_wav         | "it isn't a WAV file"
@@ -26,8 +24,6 @@ type Format { encoding: Encoding, channels: u16, rate: SampleRate } where channe
 
 fn Format.block_size(self) -> Size { @channels * @encoding.size }
 
-fn Format.is_read_in_place(self) -> Bool { @encoding is :signed16 and @channels <= 2 }
-
 const integer_tag = 1
 const float_tag = 3
 const extensible_tag = 0xfffe
@@ -42,157 +38,20 @@ fn is_placeholder(size: u32, remaining: Size) -> Bool {
 // Where a file's samples are, and how they're stored.
 type Layout { format: Format, start: Size, end: Size }
 
-// A file that has been checked. It's only decoded if its samples can't be played where they lie.
-pub type Recording = decoded(Sound) | in_place(InPlace)
-type InPlace { file: List<u8>, layout: Layout } where layout.start <= layout.end <= file.size
+// A file's samples as they're stored. A block has one for each channel, and its total is their sum.
+// Totals are exact for integers, where a decoded sample may not be.
+pub type Blocks { file: List<u8>, layout: Layout } where layout.start <= layout.end <= file.size
 
-// The recording's center is taken off its samples.
-pub fn open(take file: List<u8>) -> Recording {
-  claim never panics
-  claim if succeeds and result is :decoded(sound) {
-    every sample in sound.samples { sample.is_finite() }
-  }
-
-  layout = read_layout(file)
-  (format, samples) = (layout.format, file[layout.start..layout.end])
-  if format.is_read_in_place() {
-    centered(samples, format, survey(samples, format)) else :in_place(InPlace { file, layout })
-  } else {
-    (sound, found) = read_samples(samples, format, centering.zero, 1.0)
-    centered(samples, format, found) else :decoded(sound)
-  }
-}
-
-// Returns none if the center is zero.
-fn centered(samples: [u8], format: Format, found: Survey) -> Recording? {
-  center = try found.center()
-
-  // Taking the center off could leave samples too large or too faint for 32-bit floats. Scaling by
-  // a power of two changes nothing else, since a sound is scaled to its volume anyway.
-  scale = power_of_two_in(found.high - found.low)
-  :decoded(read_samples(samples, format, center, scale).0)
-}
-
-// Returns the largest that's no more than `number`, or 1 for a zero.
-fn power_of_two_in(number: F64) -> F64 {
-  power = F64.from_bits(number.bits() & 0x7ff0_0000_0000_0000)
-  if power > 0.0 { power } else { 1.0 }
-}
-
-// Returns a file of just the samples that trimming keeps. The rest are still checked.
-pub fn trimmed(file: [u8], trim: Trim) -> List<u8> {
+// Checks the file's structure, but not its samples.
+pub fn read(take file: List<u8>) -> Blocks {
   claim never panics
 
   layout = read_layout(file)
-  (format, samples) = (layout.format, file[layout.start..layout.end])
-  found = survey(samples, format)
-  center = found.center() else centering.zero
-  peak = max(center.height_of(found.low).abs(), center.height_of(found.high).abs())
-  block_size = format.block_size()
-  (first, end) = trimming.kept_range(samples.size / block_size, format.rate, trim, peak, at => {
-    center.height_of(total_at(samples, format, at)).abs()
-  })
-
-  // The size of the samples comes just before them.
-  concat([
-    file[..layout.start - 4],
-    to_the_end.le_bytes(),
-    samples[first * block_size..end * block_size],
-  ])
-}
-
-// Looks at the channels' sums, which for integers are exact where a decoded sample may not be.
-fn survey(samples: [u8], format: Format) -> Survey {
-  if samples.is_empty() { return Survey.starting_at(0.0) }
-
-  var found = Survey.starting_at(total_at(samples, format, 0))
-  if format.is_read_in_place() {
-    // A piece is too short for its sum to overflow.
-    for piece in samples.chunks(1 << 16) { add_16_bits(edit found, piece, format) }
-    return found
-  }
-
-  var input = cursor.new(samples)
-  for _ in 0..samples.size / format.block_size() { found.add(add_channels(edit input, format)) }
-  if found.rise.is_nan() or not as_mixed(found.largest(), format).is_finite() {
-    fail Problem.bad_sample
-  }
-
-  found
-}
-
-// Like adding each of the channels' sums, but in vectors.
-simd fn add_16_bits(edit found: Survey, samples: [u8], format: Format) {
-  require samples.size <= 1 << 16
-
-  var sum = 0, low = i32.max_value(), high = i32.min_value()
-  if format.channels == 1 {
-    for at in 0..samples.size / 2 {
-      total = i32(i16.wrap(samples.load_le16(2 * at)))
-      (sum, low, high) = (sum + total, min(low, total), max(high, total))
-    }
-  } else {
-    for at in 0..samples.size / 4 {
-      both = i32.wrap(samples.load_le32(4 * at))
-      total = ((both <<% 16) >> 16) + (both >> 16)
-      (sum, low, high) = (sum + total, min(low, total), max(high, total))
-    }
-  }
-
-  count = samples.size / format.block_size()
-  found.add_many(count, F64(sum) / 32_768.0, F64(low) / 32_768.0, F64(high) / 32_768.0)
-}
-
-inline fn total_at(samples: [u8], format: Format, at: Size) -> F64 {
-  var input = cursor.new(samples[at * format.block_size()..])
-  add_channels(edit input, format)
-}
-
-pub fn Recording.signal(self) -> Signal {
-  claim never panics
-
-  match self {
-    :decoded(sound) => sound.signal()
-    :in_place(InPlace { file, layout }) => {
-      bytes = file[layout.start..layout.end]
-      samples: Samples = if layout.format.channels == 1 { :mono16(bytes) } else { :stereo16(bytes) }
-      Signal { rate: layout.format.rate, samples }
-    }
-  }
-}
-
-// Mixes all of the file's channels into one.
-pub fn decode(file: [u8]) -> Sound {
-  claim never panics
-  claim if succeeds {
-    every sample in result.samples { sample.is_finite() }
-  }
-
-  layout = read_layout(file)
-  read_samples(file[layout.start..layout.end], layout.format, centering.zero, 1.0).0
-}
-
-// Returns true if the file has samples, and once mixed they're all equal, or all round to zero
-// as 32-bit floats.
-pub fn is_silent(file: [u8]) -> Bool {
-  claim never panics
-
-  layout = read_layout(file)
-  var previous: [u8] = [], low = F64.infinity(), high = -F64.infinity()
-  for piece in file[layout.start..layout.end].chunks(256 * layout.format.block_size()) {
-    // A long silence mostly repeats itself, and comparing is much quicker than mixing.
-    if piece == previous { continue }
-    found = survey(piece, layout.format)
-    (low, high) = (min(low, found.low), max(high, found.high))
-    if low < high and as_mixed(max(low.abs(), high.abs()), layout.format) != 0.0 { return false }
-    previous = piece
-  }
-
-  layout.start < layout.end
+  Blocks { file, layout }
 }
 
 fn read_layout(file: [u8]) -> Layout {
-  claim if succeeds { 4 <= result.start <= result.end <= file.size }
+  claim if succeeds { result.start <= result.end <= file.size }
 
   if file.size < 12 or not file.starts_with("RIFF") or not file[8..].starts_with("WAVE") {
     fail Problem.not_wav
@@ -203,7 +62,7 @@ fn read_layout(file: [u8]) -> Layout {
 
 fn read_chunks(file: [u8]) -> Layout {
   require file.size >= 12
-  claim if succeeds { 4 <= result.start <= result.end <= file.size }
+  claim if succeeds { result.start <= result.end <= file.size }
 
   var input = cursor.new(file[12..]), found: Format? = none
   loop {
@@ -246,43 +105,119 @@ table find_encoding(tag: u16, bits: u16) -> Encoding? {
   _               | _       => none
 }
 
-// Takes `center` off the channels' sums, and divides them by `scale`. It surveys them as it goes,
-// which saves most recordings a second pass.
-fn read_samples(chunk: [u8], format: Format, center: Center, scale: F64) -> (Sound, Survey) {
-  divisor = center.count * F64(format.channels) * scale
-  var found = Survey.starting_at(if chunk.is_empty() { 0.0 } else { total_at(chunk, format, 0) })
-  var input = cursor.new(chunk), samples = List.filled(chunk.size / format.block_size(), F32(0))
-  for edit sample in samples {
-    total = add_channels(edit input, format)
-    found.add(total)
-    sample = F32(center.height_of(total) / divisor)
-    if not sample.is_finite() { fail Problem.bad_sample }
-  }
+pub fn Blocks.rate(self) -> SampleRate { @layout.format.rate }
+pub fn Blocks.channels(self) -> F64 { F64(@layout.format.channels) }
+pub fn Blocks.size(self) -> Size { (@layout.end - @layout.start) / @layout.format.block_size() }
 
-  (Sound { rate: format.rate, samples }, found)
+pub fn Blocks.bytes(self, first: Size, end: Size) -> [u8] {
+  require first <= end <= @size()
+
+  block_size = @layout.format.block_size()
+  @file[@layout.start..@layout.end][first * block_size..end * block_size]
 }
 
-inline fn as_mixed(total: F64, format: Format) -> F32 { F32(total / F64(format.channels)) }
+// Makes a copy, so that the rest of a huge file needn't stay in memory.
+pub fn Blocks.part(self, first: Size, end: Size) -> Blocks {
+  require first <= end <= @size()
 
-inline fn add_channels(edit input: cursor.Cursor, format: Format) -> F64 {
+  bytes = @bytes(first, end)
+  Blocks { file: bytes, layout: Layout { format: @layout.format, start: 0, end: bytes.size } }
+}
+
+// Whether `signal` can play the samples where they lie, which saves decoding them.
+pub fn Blocks.is_playable(self) -> Bool {
+  @layout.format.encoding is :signed16 and @layout.format.channels <= 2
+}
+
+pub fn Blocks.signal(self) -> Signal {
+  bytes = @file[@layout.start..@layout.end]
+  samples: Samples = if @layout.format.channels == 1 { :mono16(bytes) } else { :stereo16(bytes) }
+  Signal { rate: @rate(), samples }
+}
+
+// How many totals are worked on at a time.
+pub const piece_size = 256
+
+// Mixes all of the channels into one.
+pub fn Blocks.decode(self) -> Sound { @decode_by(total => total / @channels()) }
+
+// `level_of` turns each block's total into a sample.
+pub inline fn Blocks.decode_by(self, level_of: pure fn(F64) -> F64) -> Sound {
+  claim never panics
+  claim if succeeds {
+    every sample in result.samples { sample.is_finite() }
+  }
+
+  var samples = List.filled(@size(), F32(0))
+  samples.parallel_chunks(piece_size, (first, edit piece) => {
+    var totals = [0.0; piece_size]
+    @read_totals(first, edit totals[..piece.size])
+    for at in 0..piece.size { piece[at] = F32(level_of(totals[at])) }
+  })
+
+  for sample in samples { check_sample(sample) }
+  Sound { rate: @rate(), samples }
+}
+
+// A sample is bad if a 32-bit float can't hold it.
+pub inline fn check_sample(sample: F32) {
+  if not sample.is_finite() { fail Problem.bad_sample }
+}
+
+pub inline fn Blocks.total_at(self, at: Size) -> F64 {
+  require at < @size()
+
+  add_channels(@bytes(at, at + 1), 0, @layout.format.encoding, @layout.format.channels)
+}
+
+// Fills `totals` with those of the blocks from `first` on.
+pub simd fn Blocks.read_totals(self, first: Size, edit totals: [F64]) {
+  require first + totals.size <= @size()
+
+  // Each encoding gets loops of its own, which are several times as fast as choosing within one.
+  (bytes, channels) = (@bytes(first, first + totals.size), @layout.format.channels)
+  match @layout.format.encoding {
+    :unsigned8 => fill_totals(bytes, :unsigned8, channels, edit totals)
+    :signed16 => fill_totals(bytes, :signed16, channels, edit totals)
+    :signed24 => fill_totals(bytes, :signed24, channels, edit totals)
+    :signed32 => fill_totals(bytes, :signed32, channels, edit totals)
+    :float32 => fill_totals(bytes, :float32, channels, edit totals)
+    :float64 => fill_totals(bytes, :float64, channels, edit totals)
+  }
+}
+
+// So do mono and stereo, which can then use vectors.
+inline fn fill_totals(bytes: [u8], encoding: Encoding, channels: u16, edit totals: [F64]) {
+  require bytes.size == totals.size * channels * encoding.size
+
+  match channels {
+    1 => for at in 0..totals.size { totals[at] = add_channels(bytes, at, encoding, 1) }
+    2 => for at in 0..totals.size { totals[at] = add_channels(bytes, at, encoding, 2) }
+    else => for at in 0..totals.size { totals[at] = add_channels(bytes, at, encoding, channels) }
+  }
+}
+
+inline fn add_channels(bytes: [u8], block: Size, encoding: Encoding, channels: u16) -> F64 {
+  require (block + 1) * channels * encoding.size <= bytes.size
+
   var total = 0.0
-  for _ in 0..format.channels {
-    total += read_sample(edit input, format.encoding) catch cursor.Error(_) {
-      fail Problem.cut_short
-    }
+  for channel in 0..Int(channels) {
+    total += read_sample(bytes, (block * channels + channel) * encoding.size, encoding)
   }
 
   total
 }
 
-inline fn read_sample(edit input: cursor.Cursor, encoding: Encoding) -> F64 {
+inline fn read_sample(bytes: [u8], at: Size, encoding: Encoding) -> F64 {
+  require at + encoding.size <= bytes.size
+
   match encoding {
-    :unsigned8 => (F64(input.u8()) - 128.0) / 128.0
-    :signed16 => F64(i16.wrap(input.le16())) / 32_768.0
-    :signed24 => F64(i32.wrap(input.le24() <<% 8)) / 2_147_483_648.0
-    :signed32 => F64(i32.wrap(input.le32())) / 2_147_483_648.0
-    :float32 => F64(F32.from_bits(input.le32()))
-    :float64 => F64.from_bits(input.le64())
+    :unsigned8 => F64(Int(bytes[at]) - 128) / 128.0
+    :signed16 => F64(i16.wrap(bytes.load_le16(at))) / 32_768.0
+    :signed24 => F64(Int(i8.wrap(bytes[at + 2])) * 65_536 + bytes.load_le16(at)) / 8_388_608.0
+    :signed32 => F64(i32.wrap(bytes.load_le32(at))) / 2_147_483_648.0
+    :float32 => F64(F32.from_bits(bytes.load_le32(at)))
+    :float64 => F64.from_bits(bytes.load_le64(at))
   }
 }
 

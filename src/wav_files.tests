@@ -1,4 +1,9 @@
-// Builds WAV files for several modules' tests.
+// Builds and reads WAV files for several modules' tests.
+import ./sound { Sound }
+import ./wav
+
+// The file's mixed samples, neither trimmed nor centered.
+pub fn decode(file: [u8]) -> Sound { wav.read(file).decode() }
 
 pub fn chunk(name: Str, body: [u8]) -> List<u8> {
   concat([name, u32(body.size).le_bytes(), body, List.filled(body.size % 2, u8(0))])
