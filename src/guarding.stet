@@ -25,6 +25,14 @@ pub type Guard {
   has_linked_pulses: Bool = false,
 }
 
+pub spec fn Guard.is_unused(self) -> Bool { @own_ids is none }
+
+// What stays true from one recording to the next.
+pub spec fn Guard.is_reliable(self) -> Bool {
+  @has_linked_pulses
+    or (are_recordings_apart(@outputs) and if @own_ids is some(ids) { has_own_ids(ids, @outputs) })
+}
+
 // Lends `read` a guard, to open the run's recordings with.
 //
 // A linked pulses' file is noticed as they're opened, but it's the last reason that's given for a
@@ -61,7 +69,7 @@ pub fn Guard.open(edit self, path: Path, name: Str?, trim: Trim?) -> Recording {
     return recording.open(contents, trim)
   }
 
-  for other in @outputs.own_names() { @check_apart(own_target(@outputs, other), path, contents) }
+  @check_apart_from_own(path, contents)
   opened = recording.open(contents, trim)
   if @outputs.kind is :packed_each(_) { @own_ids = @find_own_ids() }
   opened
@@ -70,7 +78,7 @@ pub fn Guard.open(edit self, path: Path, name: Str?, trim: Trim?) -> Recording {
 // This follows a link that leaves the folder, so it's only for looking at what's there.
 fn own_target(outputs: Outputs, name: Str) -> Path { outputs.own_path(name).any_links() }
 
-// Comparing a recording with one output
+// Comparing a recording with each output
 
 // They're two files, and unless the recording is an ordinary one, their sizes or bytes differ.
 spec fn is_known_apart(output: Path, recording: Path, contents: [u8]) -> Bool {
@@ -86,6 +94,18 @@ fn Guard.check_apart(self, output: Path, recording: Path, contents: [u8]) {
   is_output = holds_recording(output, recording, contents) catch e { return @pass_over(e) }
   if is_output {
     fail Refusal.bad_input("the results would overwrite the recording")
+  }
+}
+
+fn Guard.check_apart_from_own(self, recording: Path, contents: [u8]) {
+  claim if succeeds and not @has_linked_pulses {
+    every name in @outputs.own_names() {
+      is_known_apart(own_target(@outputs, name), recording, contents)
+    }
+  }
+
+  for name in @outputs.own_names() {
+    @check_apart(own_target(@outputs, name), recording, contents)
   }
 }
 
@@ -154,11 +174,4 @@ fn Guard.find_own_ids(self) -> Set<FileId> {
 fn file_id(path: Path) -> FileId? {
   stat = try io.stat(path)
   if stat.kind is :file { (stat.device, stat.inode) } else { none }
-}
-
-// What stays true from one recording to the next.
-pub spec fn Guard.has_kept(self, outputs: Outputs) -> Bool {
-  @outputs == outputs
-    and (@has_linked_pulses
-      or (are_recordings_apart(outputs) and if @own_ids is some(ids) { has_own_ids(ids, outputs) }))
 }

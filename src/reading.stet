@@ -1,7 +1,7 @@
 // Gets the sounds that the command line names, or refuses the run before any contest is held.
 import cli
 import ./calls { Call }
-import ./flash { Limits }
+import ./flash { Fit, Limits }
 import ./guarding { Guard, with_guard }
 import ./outputs { Outputs, taken_names }
 import ./pack { Part }
@@ -40,26 +40,37 @@ pub fn read_parts(sounds: [Listed], outputs: Outputs, limits: Limits, trim: Trim
     fail Refusal.bad_input("the name {name} is taken")
   }
 
-  with_guard(outputs, (edit guard) => {
-    var parts = List<Part>(), needed = 0
-    for done, sound in sounds {
-      invariant needed > limits.fit
-        or (parts.size == done and every at, part in parts { part.name == sounds[at].name })
-      invariant guard.has_kept(outputs)
+  with_guard(outputs, (edit guard) => open_all(sounds, edit guard, limits.fit, lowest_rate, trim))
+}
 
-      part = Part { name: sound.name, recording: sound.open(edit guard, trim) }
-      needed += part.length().bytes_at(lowest_rate)
+// Refuses sounds that take more than `fit` bytes at `rate`.
+fn open_all(
+  sounds: [Listed],
+  edit guard: Guard,
+  fit: Fit,
+  rate: PulseRate,
+  trim: Trim?,
+) -> List<Part> {
+  proved require guard.is_unused()
 
-      // Once they can't fit, the rest are only checked and counted, since they may be huge.
-      if needed <= limits.fit { parts.push(part) }
-    }
+  var parts = List<Part>(), needed = 0
+  for done, sound in sounds {
+    invariant needed > fit
+      or (parts.size == done and every at, part in parts { part.name == sounds[at].name })
+    invariant guard.is_reliable()
 
-    if needed > limits.fit {
-      fail Refusal.bad_input("the sounds need at least {needed.with_commas()} bytes")
-    }
+    part = Part { name: sound.name, recording: sound.open(edit guard, trim) }
+    needed += part.length().bytes_at(rate)
 
-    parts
-  })
+    // Once they can't fit, the rest are only checked and counted, since they may be huge.
+    if needed <= fit { parts.push(part) }
+  }
+
+  if needed > fit {
+    fail Refusal.bad_input("the sounds need at least {needed.with_commas()} bytes")
+  }
+
+  parts
 }
 
 fn Listed.open(self, edit guard: Guard, trim: Trim?) -> Recording {

@@ -7,7 +7,8 @@ import ./trimming { Trim }
 import ./wav { Blocks }
 
 // It's only decoded if its samples can't be played where they lie.
-pub type Recording = decoded(Sound) | in_place(Blocks)
+pub type Recording = decoded(Sound) | in_place(Playable)
+pub type Playable = Blocks where it.is_playable()
 
 pub fn open(take file: List<u8>, trim: Trim? = none) -> Recording {
   claim never panics

@@ -94,12 +94,7 @@ pub fn save_pack(outputs: Outputs, built: Pack) {
     saved_to == outputs
       and pulse_file == pack_files.c_header(built).bytes
       and preview_file == mark.added_to(pack_files.previews(built))
-      and every name, file in own_files {
-        any packed in built.sounds {
-          packed.name == name
-            and file == mark.added_to(preview.encode(packed.results.winning_pulses, built.rate))
-        }
-      }
+      and are_previews_of(own_files, built)
   }
 
   preview_file = mark.added_to(pack_files.previews(built))
@@ -107,9 +102,23 @@ pub fn save_pack(outputs: Outputs, built: Pack) {
   save(outputs, pack_files.c_header(built), preview_file, own_files)
 }
 
-// Each sound's own preview, by its name.
 fn own_previews(built: Pack) -> Map<Text, List<u8>> {
-  Map.of(built.sounds, packed => {
-    (packed.name, mark.added_to(preview.encode(packed.results.winning_pulses, built.rate)))
-  })
+  var files = Map<Text, List<u8>>()
+  for packed in built.sounds {
+    invariant are_previews_of(files, built)
+
+    files[packed.name] = mark.added_to(preview.encode(packed.results.winning_pulses, built.rate))
+  }
+
+  files
+}
+
+// Each file is the preview of the sound that has its name.
+spec fn are_previews_of(files: Map<Text, List<u8>>, built: Pack) -> Bool {
+  every name, file in files {
+    any packed in built.sounds {
+      packed.name == name
+        and file == mark.added_to(preview.encode(packed.results.winning_pulses, built.rate))
+    }
+  }
 }

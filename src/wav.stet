@@ -130,6 +130,8 @@ pub fn Blocks.is_playable(self) -> Bool {
 }
 
 pub fn Blocks.signal(self) -> Signal {
+  require @is_playable()
+
   bytes = @file[@layout.start..@layout.end]
   samples: Samples = if @layout.format.channels == 1 { :mono16(bytes) } else { :stereo16(bytes) }
   Signal { rate: @rate(), samples }
