@@ -7,68 +7,31 @@ import ./modulator
 import ./plain
 import ./pulses
 import ./recording
+import ./runs {
+  Occupant, Run, best_row, blocked, expect_refused, expect_saved, overwrite, overwrite_message,
+  packed, packed_each, played_alone, refused, silent_message,
+}
 import ./shaping
 import ./signals { Stored }
-import ./sound { Sound }
+import ./takes { bark, hum, peep, recording_of, with_data_size }
 import ./wav
-import ./wav_files { decode, format_body, stored_integer, wav_file }
+import ./wav_files { decode, format_body, wav_file }
 
-fn beep() -> List<u8> {
-  wav.encode(Sound { rate: 8000, samples: List.filled_by(24, at => (F32(at) / 2.0).sin()) })
-}
-
-fn with_tool(scene: fn()) {
-  recording = beep()
-  scenarios.run(main, autostart: false, files: [("beep.wav", recording[..])], scene)
-}
-
-fn refusal(message: Str) -> CommandResult {
-  CommandResult { exit_code: 2, stderr: "buzzer: {message}\n" }
-}
-
-type DiskEntry = file(List<u8>) | link(List<u8>) | other
-
-fn whole_disk() -> Map<Text, DiskEntry> {
-  var disk = Map<Text, DiskEntry>()
-  for entry in io.walk(".", _ => true) {
-    disk[entry.name] = match entry.stat.kind {
-      :file => :file(io.read(entry.path))
-      :link => :link(file_details.link_target(entry.path))
-      else => :other
-    }
-  }
-
-  disk
-}
-
-// Nothing may be created, changed or removed.
-fn expect_refused(command: Str, expected: CommandResult) {
-  disk = whole_disk()
-  expect run_command(command) == expected
-  expect whole_disk() == disk
-}
-
-// The run has to print and save just what this recording does from an ordinary file into a new
-// folder, and change nothing but the two files in toy.
-fn expect_saved(command: Str, recording: [u8]) {
-  write_file("spare.wav", recording)
-  printed = run_command("file spare.wav -o spare").stdout
-  var disk = whole_disk()
-  disk["toy"] = :other
-  disk["toy/pulses.bin"] = :file(io.read("spare/pulses.bin"))
-  disk["toy/preview.wav"] = :file(io.read("spare/preview.wav"))
-  expect run_command(command) == CommandResult { stdout: printed }
-  expect whole_disk() == disk
+// The machine starts with two good recordings, hum.wav and bark.wav.
+pub fn with_tool(scene: fn()) {
+  (hum_file, bark_file) = (hum(), bark())
+  files = [("hum.wav", hum_file[..]), ("bark.wav", bark_file[..])]
+  scenarios.run(main, autostart: false, files: files, scene)
 }
 
 test "the winner's pulses and their preview are saved" with scenarios {
   set_max_claim_steps(50_000_000)
   (flags, rate, volume) = each(("", 384_000, 50), (" --rate 200000 --volume 80", 200_000, 80))
-  frames = plain.frames(recording.open(beep()).signal().to_sound(), rate, volume)
+  frames = plain.frames(recording.open(hum()).signal().to_sound(), rate, volume)
   results = contest.hold(Stored { frames }, shaping.shapers(), rate)
   train = modulator.run_alone(frames, results.winner().setting.feedback(rate), Filter(rate)).pulses
   with_tool(() => {
-    expect run_command("file beep.wav -o toy{flags}")
+    expect run_command("file hum.wav -o toy{flags}")
       == CommandResult { stdout: report.text(results, rate) }
     expect read_file_bytes("toy/pulses.bin") == pulses.encode(train, rate)
     expect read_file_bytes("toy/preview.wav")
@@ -79,33 +42,29 @@ test "the winner's pulses and their preview are saved" with scenarios {
 test "a recording isn't overwritten" with scenarios {
   name = each("preview.wav", "pulses.bin")
   with_tool(() => {
-    write_file(name, beep())
-    expect run_command("file {name} -o .") == refusal("the results would overwrite the recording")
-    expect read_file_bytes(name) == beep()
+    write_file(name, hum())
+    expect run_command("file {name} -o .") == overwrite()
+    expect read_file_bytes(name) == hum()
   })
 }
 
 // The simulated /dev/stdin is a device, which has to be filled first. test/run.sh has real pipes.
 test "a recording is refused just if it may have come from one of the two files" (at: Size)
     with scenarios {
-  (source, output) = (each("/dev/stdin", "beep.wav"), each("toy/preview.wav", "toy/pulses.bin"))
-  var altered = beep()
+  (source, output) = (each("/dev/stdin", "hum.wav"), each("toy/preview.wav", "toy/pulses.bin"))
+  var altered = hum()
   altered[at % altered.size] ^= 1
-  saved = each(beep(), altered, copy beep()[..at % altered.size], beep() + [0])
+  saved = each(hum(), altered, copy hum()[..at % altered.size], hum() + [0])
   with_tool(() => {
-    write_file(source, beep())
+    write_file(source, hum())
     write_file(output, saved)
     command = "file {source} -o toy"
-    if source == "/dev/stdin" and saved == beep() {
-      expect_refused(command, refusal("the results would overwrite the recording"))
+    if source == "/dev/stdin" and saved == hum() {
+      expect_refused(command, overwrite())
     } else {
-      expect_saved(command, beep())
+      expect_saved(command, played_alone(hum()))
     }
   })
-}
-
-fn link_refusal() -> CommandResult {
-  CommandResult { exit_code: 3, stderr: "buzzer: pulses.bin is a link\n" }
 }
 
 test "a linked pulses.bin loses no file" with scenarios {
@@ -113,76 +72,49 @@ test "a linked pulses.bin loses no file" with scenarios {
   with_tool(() => {
     write_file("toy/{target}", "precious")
     file_details.make_symlink(target, "toy/pulses.bin")
-    expect_refused("file beep.wav -o toy", link_refusal())
+    expect_refused("file hum.wav -o toy", blocked("pulses.bin is a link"))
   })
 }
 
-// What may be found at an output's name. test/paths.py has links that lead out of the folder.
-type Occupant =
-  | nothing
-  | file
-  | hard_link
-  | link_to_file
-  | link_to_pulses
-  | link_to_preview
-  | link_to_folder
-  | link_to_nothing
-
-fn Occupant.put_at(self, path: Path, kind: Kind = :alone) {
-  is_pack = kind is :packed
-  match self {
-    :nothing => {}
-    :file => io.save(path, "earlier")
-    :hard_link => file_details.make_hard_link("toy/mine.wav", path)
-    :link_to_file => file_details.make_symlink("mine.wav", path)
-    :link_to_pulses =>
-      file_details.make_symlink(if is_pack { "sounds.h" } else { "pulses.bin" }, path)
-    :link_to_preview =>
-      file_details.make_symlink(if is_pack { "sounds.wav" } else { "preview.wav" }, path)
-    :link_to_folder => file_details.make_symlink(".", path)
-    :link_to_nothing => file_details.make_symlink("gone", path)
-  }
-}
-
-test "whatever is in the folder, a run changes just the two files, or nothing" with scenarios {
-  (at_pulses, at_preview) = (each(Occupant.all), each(Occupant.all))
+test "whatever is in the folder, a run changes just its own files, or nothing" with scenarios {
+  (run, at_pulses, at_preview) = (each(Run.all), each(Occupant.all), each(Occupant.all))
   folder = each("toy", "shortcut")
-  command = "file beep.wav -o {folder}"
+  command = "{run.command} -o {folder}"
+  is_own = run is :packed_each
+  preview_name = if is_own { "bark.wav" } else { run.preview_name }
   with_tool(() => {
     write_file("toy/mine.wav", "precious")
+    if is_own { write_file("toy/sounds.wav", "precious") }
     file_details.make_symlink("toy", "shortcut")
-    at_pulses.put_at("toy/pulses.bin")
-    at_preview.put_at("toy/preview.wav")
-    if at_pulses is not :nothing | :file | :hard_link {
-      expect_refused(command, link_refusal())
-    } else if at_preview is :link_to_preview {
+    at_pulses.put_at("toy/{run.pulses_name}", run)
+    at_preview.put_at("toy/{preview_name}", run)
+    if is_own and at_preview is :file | :hard_link {
+      expect_refused(command, refused("bark.wav isn't a preview"))
+    } else if at_pulses is not :nothing | :file | :hard_link {
+      expect_refused(command, blocked("{run.pulses_name} is a link"))
+    } else if at_preview is :link_to_preview and not is_own {
       // A loop can't be followed, to tell it from the recording.
-      stderr = "buzzer: \"{folder}/preview.wav\": the path or the operation is invalid\n"
-      expect_refused(command, CommandResult { exit_code: 3, stderr })
+      message = "\"{folder}/{preview_name}\": the path or the operation is invalid"
+      expect_refused(command, blocked(message))
     } else {
-      expect_saved(command, beep())
+      expect_saved(command, run.outcome())
     }
   })
 }
 
 test "a bad recording is refused before a linked pulses.bin is" with scenarios {
   occupant = each(Occupant.link_to_file, Occupant.link_to_pulses, Occupant.link_to_nothing)
-  overwrite = refusal("the results would overwrite the recording")
   with_tool(() => {
-    for name in ["toy/mine.wav", "toy/preview.wav", "/dev/stdin"] { write_file(name, beep()) }
+    for name in ["toy/mine.wav", "toy/preview.wav", "/dev/stdin"] { write_file(name, hum()) }
     write_file("words", "moo")
-    write_file("empty", wav.encode(Sound { rate: 8000, samples: [] }))
+    write_file("empty", recording_of([]))
     occupant.put_at("toy/pulses.bin")
-    expect_refused("file words -o toy", refusal("can't use the recording: it isn't a WAV file"))
-    expect_refused("file empty -o toy", refusal("the recording is empty"))
-    expect_refused("file toy/preview.wav -o toy", overwrite)
-    expect_refused("file /dev/stdin -o toy", overwrite)
-    if occupant is :link_to_file { expect_refused("file toy/mine.wav -o toy", overwrite) }
+    expect_refused("file words -o toy", refused("can't use the recording: it isn't a WAV file"))
+    expect_refused("file empty -o toy", refused("the recording is empty"))
+    expect_refused("file toy/preview.wav -o toy", overwrite())
+    expect_refused("file /dev/stdin -o toy", overwrite())
+    if occupant is :link_to_file { expect_refused("file toy/mine.wav -o toy", overwrite()) }
   })
-}
-
-fn recording_of(levels: [Int], channels: u16 = 1) -> List<u8> {
-  wav_file(format_body(1, 16, channels, 4096), levels.flat_map(level => stored_integer(level, 16)))
 }
 
 test "silence and channels that cancel are refused" with scenarios {
@@ -193,7 +125,7 @@ test "silence and channels that cancel are refused" with scenarios {
     if occupant is not :nothing { io.make_folders("toy") }
     occupant.put_at("toy/pulses.bin")
     write_file("in.wav", recording)
-    expect_refused("file in.wav -o toy", refusal("the recording is silent, or its channels cancel"))
+    expect_refused("file in.wav -o toy", refused(silent_message))
   })
 }
 
@@ -206,10 +138,10 @@ test "silence ends just above half of the faintest 32-bit float" with scenarios 
   half = F64(F32.from_bits(1)).bits() - (1 << 52)
   with_tool(() => {
     write_file("in.wav", click_of(half))
-    expect_refused("file in.wav -o toy", refusal("the recording is silent, or its channels cancel"))
+    expect_refused("file in.wav -o toy", refused(silent_message))
 
     write_file("in.wav", click_of(half + 1))
-    expect_saved("file in.wav -o toy", click_of(F64(1).bits()))
+    expect_saved("file in.wav -o toy", played_alone(click_of(F64(1).bits())))
   })
 }
 
@@ -219,41 +151,30 @@ test "a silent recording that's damaged or about to be overwritten keeps that me
   with_tool(() => {
     for name in ["toy/preview.wav", "/dev/stdin"] {
       write_file(name, silence)
-      expect_refused("file {name} -o toy", refusal("the results would overwrite the recording"))
+      expect_refused("file {name} -o toy", overwrite())
     }
 
     write_file("cut.wav", silence[..silence.size - 2])
-    expect_refused("file cut.wav -o toy", refusal("can't use the recording: it ends too soon"))
+    expect_refused("file cut.wav -o toy", refused("can't use the recording: it ends too soon"))
   })
 }
 
-// The true size of its samples is 16.
-fn tone_with_size(data_size: u32) -> List<u8> {
-  var file = recording_of([0, 16_446, 0, -16_446, 0, 16_446, 0, -16_446])
-  file.store_le32(file.size - 20, data_size)
-  file
-}
-
-fn best_row(result: CommandResult) -> Text { result.stdout.lines()[1].trim() }
-
 test "a recording plays the same after a refusal, as a copy and streamed" with scenarios {
   with_tool(() => {
-    for name in ["toy/preview.wav", "copy.wav", "/dev/stdin"] {
-      write_file(name, tone_with_size(16))
-    }
+    for name in ["toy/preview.wav", "copy.wav", "/dev/stdin"] { write_file(name, bark()) }
 
-    expect_refused("file /dev/stdin -o toy", refusal("the results would overwrite the recording"))
+    expect_refused("file /dev/stdin -o toy", overwrite())
     played = run_command("file toy/preview.wav -o other --volume 30")
     expect best_row(played) == "1       -48.0 dB  order 3, strength 1.4, notch at 8000 Hz"
 
-    write_file("/dev/stdin", tone_with_size(0x80c2_0000))
+    write_file("/dev/stdin", with_data_size(bark(), 0x80c2_0000))
     for name in ["copy.wav", "/dev/stdin"] {
       expect run_command("file {name} -o toy --volume 30") == played
-      expect saved_files("toy") == saved_files("other")
+      expect Run.alone.files_in("toy") == Run.alone.files_in("other")
     }
 
-    write_file("short.wav", tone_with_size(0x7f7f_0000))
-    expect_refused("file short.wav -o toy", refusal("can't use the recording: it ends too soon"))
+    write_file("short.wav", with_data_size(bark(), 0x7f7f_0000))
+    expect_refused("file short.wav -o toy", refused("can't use the recording: it ends too soon"))
   })
 }
 
@@ -270,15 +191,15 @@ test "channels that cancel but for one step are played" with scenarios {
 test "bad input is refused, and nothing is saved" with scenarios {
   with_tool(() => {
     write_file("words", "moo")
-    write_file("empty", wav.encode(Sound { rate: 8000, samples: [] }))
-    expect run_command("file x -o toy") == refusal("\"x\": no such file or folder")
+    write_file("empty", recording_of([]))
+    expect run_command("file x -o toy") == refused("\"x\": no such file or folder")
     expect run_command("file words -o toy")
-      == refusal("can't use the recording: it isn't a WAV file")
-    expect run_command("file empty -o toy") == refusal("the recording is empty")
+      == refused("can't use the recording: it isn't a WAV file")
+    expect run_command("file empty -o toy") == refused("the recording is empty")
     for flag in [
       "--rate 99999", "--rate 1000001", "--volume 0", "--volume 101", "--trim 0", "--trim 51",
     ] {
-      expect run_command("file beep.wav -o toy {flag}").exit_code == 2
+      expect run_command("file hum.wav -o toy {flag}").exit_code == 2
     }
 
     expect read_file_bytes("toy/pulses.bin") is none
@@ -288,7 +209,7 @@ test "bad input is refused, and nothing is saved" with scenarios {
 test "a folder that can't be made ends the run with 3" with scenarios {
   with_tool(() => {
     write_file("toy", "a file")
-    expect run_command("file beep.wav -o toy").exit_code == 3
+    expect run_command("file hum.wav -o toy").exit_code == 3
   })
 }
 
@@ -296,82 +217,71 @@ test "a folder's name may end in /." with scenarios {
   exists = each(false, true)
   with_tool(() => {
     if exists { io.make_folders("toy") }
-    expect_saved("file beep.wav -o toy/.", beep())
+    expect_saved("file hum.wav -o toy/.", played_alone(hum()))
   })
-}
-
-fn folder_refusal(path: Str) -> CommandResult {
-  CommandResult { exit_code: 3, stderr: "buzzer: \"{path}\": it's a folder\n" }
 }
 
 test "a folder at pulses.bin costs no preview" with scenarios {
   with_tool(() => {
     write_file("toy/pulses.bin/keep.txt", "mine\n")
-    write_file("toy/preview.wav", tone_with_size(16))
-    expect_refused("file beep.wav -o toy", folder_refusal("toy/pulses.bin"))
+    write_file("toy/preview.wav", bark())
+    expect_refused("file hum.wav -o toy", blocked("\"toy/pulses.bin\": it's a folder"))
     expect run_command("file toy/preview.wav -o new/. --volume 30").stdout
       .contains("   1       -48.0 dB  order 3, strength 1.4, notch at 8000 Hz\n")
   })
 }
 
-test "two runs into one folder leave a matching pair of files" with scenarios {
-  with_tool(() => {
-    scenarios.check_concurrent("file beep.wav -o toy", "file beep.wav -o toy --volume 20")
-  })
-}
-
-// The contents of pulses.bin and preview.wav.
-fn saved_files(folder: Str) -> (List<u8>?, List<u8>?) {
-  (read_file_bytes("{folder}/pulses.bin"), read_file_bytes("{folder}/preview.wav"))
+test "two runs into one folder take turns, and leave matching files" with scenarios {
+  (first, second) = each(
+    ("file hum.wav", "file hum.wav"),
+    ("pack hum.wav", "pack hum.wav"),
+    ("pack hum.wav", "file hum.wav"),
+    ("pack hum.wav --each", "pack hum.wav --each"),
+  )
+  with_tool(() => scenarios.check_concurrent("{first} -o toy", "{second} -o toy --volume 20"))
 }
 
 test "a save that's cut short never leaves part of a file, or another run's preview"
     with scenarios {
-  has_earlier_run = each(false, true)
+  run = each(Run.all)
+  has_earlier_run = run is :packed_each or each(false, true)
   with_tool(() => {
-    expect run_command("file beep.wav -o spare").exit_code == 0
+    expect run_command("{run.command} -o spare").exit_code == 0
     if has_earlier_run {
-      expect run_command("file beep.wav -o toy --volume 20").exit_code == 0
+      expect run_command("{run.command} -o toy --volume 20").exit_code == 0
     }
 
-    (earlier, finished) = (saved_files("toy"), saved_files("spare"))
-    expect earlier.0 != finished.0 and earlier.1 != finished.1
+    (earlier, finished) = (run.files_in("toy"), run.files_in("spare"))
+    for at, file in finished { expect file is not none and file != earlier[at] }
 
-    exit_code = simulate(() => run_command("file beep.wav -o toy")).exit_code
-    left = saved_files("toy")
-    expect left == earlier
-      or left == (earlier.0, none)
-      or left == (finished.0, none)
-      or left == finished
+    // The pulses are whole, and each preview is missing or belongs to them.
+    exit_code = simulate(() => run_command("{run.command} -o toy")).exit_code
+    left = run.files_in("toy")
+    whole = if left[0] == earlier[0] { earlier } else { finished }
+    expect left[0] == whole[0]
+    for at, file in left { expect file is none or file == whole[at] }
     if exit_code == 0 { expect left == finished }
-    expect read_file_bytes("beep.wav") == beep()
+    expect read_file_bytes("hum.wav") == hum()
 
     // The next run finishes the job, and its files survive a power loss.
-    expect run_command("file beep.wav -o toy").exit_code == 0
+    expect run_command("{run.command} -o toy").exit_code == 0
     scenarios.power_loss()
-    expect saved_files("toy") == finished
+    expect run.files_in("toy") == finished
   })
-}
-
-// A short tone, and then silence.
-fn peep() -> List<Int> {
-  [0, 0, 0, 16_446, 0, -16_446, 0, 16_446, 0, -16_446] + List.filled(118, 0)
 }
 
 test "a recording is trimmed before it's played" with scenarios {
   flags = "--rate 100000 --volume 31"
   with_tool(() => {
-    write_file("peep.wav", recording_of(peep()))
-    write_file("kept.wav", recording_of(peep()[..50]))
+    write_file("peep.wav", recording_of(peep))
+    write_file("kept.wav", recording_of(peep[..50]))
     trimmed = run_command("file peep.wav -o toy --trim 10 {flags}")
     expect trimmed == run_command("file kept.wav -o spare {flags}")
-    expect saved_files("toy") == saved_files("spare")
+    expect Run.alone.files_in("toy") == Run.alone.files_in("spare")
     expect best_row(trimmed) == "1       -15.0 dB  order 1, strength 1.0"
     expect trimmed.stdout.ends_with("\n1,248 pulses at 100,000 a second last 0.01 s.\n")
   })
 }
-
-// Packs
 
 fn big_dog() -> List<u8> {
   var levels = List.filled(256, 0)
@@ -427,21 +337,18 @@ test "a recording that's off center is trimmed and played about its center" with
 test "a steady level is refused as silent" with scenarios {
   with_tool(() => {
     write_file("steady.wav", recording_of([8224; 8]))
-    expect_refused(
-      "file steady.wav -o toy",
-      refusal("the recording is silent, or its channels cancel"),
-    )
+    expect_refused("file steady.wav -o toy", refused(silent_message))
   })
 }
 
 test "a pack's bad options are refused" with scenarios {
   with_tool(() => {
     for flag in ["--fit 3", "--fit 16777217", "--clock 99999", "--clock 1000000001", "--trim 51"] {
-      expect run_command("pack beep.wav -o toy {flag}").exit_code == 2
+      expect run_command("pack hum.wav -o toy {flag}").exit_code == 2
     }
 
     expect run_command("pack -o toy").exit_code == 2
-    for command in ["moo", "meow", "chirp", "file beep.wav"] {
+    for command in ["moo", "meow", "chirp", "file hum.wav"] {
       for flag in ["--fit 16777216", "--clock 384000"] {
         result = run_command("{command} -o toy {flag}")
         expect result.exit_code == 2 and result.stderr.contains("are only for pack")
@@ -460,20 +367,20 @@ test "a pack's refusals come in order, and change nothing" with scenarios {
     write_file("Words.txt", "moo")
     write_file("empty", recording_of([]))
     write_file("zero.wav", recording_of([0; 8]))
-    write_file("takes/Moo.wav", tone_with_size(16))
+    write_file("takes/Moo.wav", bark())
     for (arguments, message) in [
       ("moo moo x --clock 999999937", "no rate divides the clock"),
-      ("x moo beep.wav takes/Moo.wav x", "two sounds are named moo"),
-      ("moo beep.wav x empty", "x: \"x\": no such file or folder"),
+      ("x moo hum.wav takes/Moo.wav x", "two sounds are named moo"),
+      ("moo hum.wav x empty", "x: \"x\": no such file or folder"),
       ("./meow", "meow: \"./meow\": no such file or folder"),
-      ("beep.wav Words.txt x", "words: can't use the recording: it isn't a WAV file"),
+      ("hum.wav Words.txt x", "words: can't use the recording: it isn't a WAV file"),
       ("empty zero.wav", "empty: the recording is empty"),
-      ("zero.wav empty", "zero: the recording is silent, or its channels cancel"),
+      ("zero.wav empty", "zero: {silent_message}"),
       ("moo meow chirp", "the sounds need at least 53,504 bytes"),
-      ("beep.wav takes/Moo.wav", "the sounds need at least 68 bytes"),
-      ("beep.wav --clock 640000", "the sounds need at least 48 bytes"),
+      ("hum.wav takes/Moo.wav", "the sounds need at least 68 bytes"),
+      ("hum.wav --clock 640000", "the sounds need at least 48 bytes"),
     ] {
-      expect_refused("pack {arguments} -o toy --fit 4", refusal(message))
+      expect_refused("pack {arguments} -o toy --fit 4", refused(message))
     }
   })
 }
@@ -481,156 +388,69 @@ test "a pack's refusals come in order, and change nothing" with scenarios {
 test "more than 10,000 sounds are refused, before the clock is checked" with scenarios {
   (count, message) = each((10_000, "no rate divides the clock"), (10_001, "too many sounds"))
   with_tool(() => {
-    expect_refused("pack{" moo".repeat(count)} -o toy --clock 999999937", refusal(message))
+    expect_refused("pack{" moo".repeat(count)} -o toy --clock 999999937", refused(message))
   })
-}
-
-// The contents of sounds.h and sounds.wav.
-fn packed_files(folder: Str) -> (List<u8>?, List<u8>?) {
-  (read_file_bytes("{folder}/sounds.h"), read_file_bytes("{folder}/sounds.wav"))
-}
-
-// The run has to print and save just what it does into a new folder, and change nothing but the two
-// files in toy.
-fn expect_packed(sounds: Str, folder: Str = "toy") {
-  printed = run_command("pack {sounds} -o spare").stdout
-  var disk = whole_disk()
-  disk["toy"] = :other
-  disk["toy/sounds.h"] = :file(io.read("spare/sounds.h"))
-  disk["toy/sounds.wav"] = :file(io.read("spare/sounds.wav"))
-  expect run_command("pack {sounds} -o {folder}") == CommandResult { stdout: printed }
-  expect whole_disk() == disk
 }
 
 test "no recording in a pack is overwritten, wherever it's listed" with scenarios {
   extension = each("h", "wav")
   output = "toy/sounds.{extension}"
   (source, name) = each((output[..], "sounds"), ("/dev/stdin", "stdin"), ("link.wav", "link"))
-  sounds = each("{source} beep.wav", "chirp beep.wav {source}")
+  sounds = each("{source} hum.wav", "chirp hum.wav {source}")
   with_tool(() => {
-    write_file(output, tone_with_size(16))
-    write_file("/dev/stdin", tone_with_size(16))
+    write_file(output, bark())
+    write_file("/dev/stdin", bark())
     file_details.make_symlink(
       if extension == "h" { "toy/sounds.h" } else { "toy/sounds.wav" },
       "link.wav",
     )
-    expect_refused(
-      "pack {sounds} -o toy --fit 4",
-      refusal("{name}: the results would overwrite the recording"),
-    )
+    expect_refused("pack {sounds} -o toy --fit 4", overwrite(name))
   })
 }
 
 test "a pack may use a copy of its preview, another pipe, or a lone sound's files" with scenarios {
   with_tool(() => {
-    for path in ["toy/sounds.wav", "toy/preview.wav"] { write_file(path, beep()) }
-    write_file("/dev/stdin", tone_with_size(16))
+    for path in ["toy/sounds.wav", "toy/preview.wav"] { write_file(path, hum()) }
+    write_file("/dev/stdin", bark())
     file_details.make_symlink("gone", "toy/pulses.bin")
-    expect_packed("beep.wav toy/preview.wav /dev/stdin")
+    expect_saved(
+      "pack hum.wav toy/preview.wav /dev/stdin -o toy",
+      packed("hum.wav toy/preview.wav /dev/stdin"),
+    )
   })
-}
-
-test "whatever is in the folder, a pack changes just its two files, or nothing" with scenarios {
-  (at_header, at_preview) = (each(Occupant.all), each(Occupant.all))
-  folder = each("toy", "shortcut")
-  command = "pack beep.wav -o {folder}"
-  with_tool(() => {
-    write_file("toy/mine.wav", "precious")
-    file_details.make_symlink("toy", "shortcut")
-    at_header.put_at("toy/sounds.h", :packed)
-    at_preview.put_at("toy/sounds.wav", :packed)
-    if at_header is not :nothing | :file | :hard_link {
-      stderr = "buzzer: sounds.h is a link\n"
-      expect_refused(command, CommandResult { exit_code: 3, stderr })
-    } else if at_preview is :link_to_preview {
-      stderr = "buzzer: \"{folder}/sounds.wav\": the path or the operation is invalid\n"
-      expect_refused(command, CommandResult { exit_code: 3, stderr })
-    } else {
-      expect_packed("beep.wav", folder)
-    }
-  })
-}
-
-test "a pack takes turns with another, or with a lone sound" with scenarios {
-  other = each("pack", "file")
-  with_tool(() => {
-    scenarios.check_concurrent("pack beep.wav -o toy", "{other} beep.wav -o toy --volume 20")
-  })
-}
-
-test "a pack that's cut short never leaves part of a file, or another pack's preview"
-    with scenarios {
-  has_earlier_run = each(false, true)
-  with_tool(() => {
-    expect run_command("pack beep.wav -o spare").exit_code == 0
-    if has_earlier_run {
-      expect run_command("pack beep.wav -o toy --volume 20").exit_code == 0
-    }
-
-    (earlier, finished) = (packed_files("toy"), packed_files("spare"))
-    expect earlier.0 != finished.0 and earlier.1 != finished.1
-
-    exit_code = simulate(() => run_command("pack beep.wav -o toy")).exit_code
-    left = packed_files("toy")
-    expect left == earlier
-      or left == (earlier.0, none)
-      or left == (finished.0, none)
-      or left == finished
-    if exit_code == 0 { expect left == finished }
-    expect read_file_bytes("beep.wav") == beep()
-
-    expect run_command("pack beep.wav -o toy").exit_code == 0
-    scenarios.power_loss()
-    expect packed_files("toy") == finished
-  })
-}
-
-// Each sound's own preview
-
-// The run has to print and save just what it does without --each into a new folder, with one more
-// line, and the preview that each recording gets alone. `sounds` has their paths and names.
-fn expect_each_saved(sounds: [(Str, Str)], flags: Str = "", folder: Str = "toy") {
-  command = "pack {sounds.map(((path, _)) => path).join(" ")} {flags}"
-  printed = run_command("{command} -o spare").stdout
-  var saved = Map<Text, DiskEntry>()
-  for file in ["sounds.h", "sounds.wav"] { saved[file] = :file(io.read("spare/{file}")) }
-  for (path, name) in sounds {
-    expect run_command("file {path} {flags} -o spare").exit_code == 0
-    saved["{name}.wav"] = :file(io.read("spare/preview.wav"))
-  }
-
-  var disk = whole_disk()
-  disk["toy"] = :other
-  for file, entry in saved { disk["toy/{file}"] = entry }
-  stdout = "{printed}Previews: {saved.keys()[2..].join(", ")}\n"
-  expect run_command("{command} -o {folder} --each") == CommandResult { stdout }
-  expect whole_disk() == disk
 }
 
 test "--each adds the preview that each sound gets alone, and one line" with scenarios {
   flags = each("", "--rate 100000 --volume 31 --trim 10")
   with_tool(() => {
-    write_file("takes/Peep - 2.wav", recording_of(peep()))
-    write_file(".wav", tone_with_size(16))
-    expect_each_saved(
-      [("'takes/Peep - 2.wav'", "peep_2"), ("beep.wav", "beep"), (".wav", "_wav")],
-      flags,
-    )
+    write_file("takes/Peep - 2.wav", recording_of(peep))
+    write_file(".wav", bark())
+    sounds = [("'takes/Peep - 2.wav'", "peep_2"), ("hum.wav", "hum"), (".wav", "_wav")]
+    command = "pack 'takes/Peep - 2.wav' hum.wav .wav -o toy {flags} --each"
+    expect_saved(command, packed_each(sounds, flags))
   })
 }
 
 test "a pack replaces only its own sounds' previews, and only with --each" with scenarios {
   with_tool(() => {
-    write_file("tone.wav", tone_with_size(16))
-    expect run_command("file beep.wav -o toy").exit_code == 0
-    expect_each_saved([("beep.wav", "beep"), ("tone.wav", "tone")])
-    expect_each_saved([("tone.wav", "tone")], "--volume 20")
-    expect_packed("beep.wav toy/tone.wav --volume 70")
+    expect run_command("file hum.wav -o toy").exit_code == 0
+    expect_saved("pack hum.wav bark.wav -o toy --each", packed_each([
+      ("hum.wav", "hum"),
+      ("bark.wav", "bark"),
+    ]))
+    expect_saved(
+      "pack bark.wav -o toy --volume 20 --each",
+      packed_each([("bark.wav", "bark")], "--volume 20"),
+    )
+    expect_saved(
+      "pack hum.wav toy/bark.wav --volume 70 -o toy",
+      packed("hum.wav toy/bark.wav --volume 70"),
+    )
   })
 }
 
 test "--each is only for pack" with scenarios {
-  command = each("moo", "meow", "chirp", "file beep.wav")
+  command = each("moo", "meow", "chirp", "file hum.wav")
   with_tool(() => {
     result = run_command("{command} -o toy --each")
     expect result.exit_code == 2 and result.stdout == ""
@@ -640,7 +460,7 @@ test "--each is only for pack" with scenarios {
 
 test "two names are taken with --each, which is said just after a repeat" with scenarios {
   with_tool(() => {
-    for path in ["takes/Sounds.wav", "preview.wav"] { write_file(path, tone_with_size(16)) }
+    for path in ["takes/Sounds.wav", "preview.wav"] { write_file(path, bark()) }
     for (arguments, message) in [
       ("preview.wav --clock 999999937", "no rate divides the clock"),
       ("preview.wav moo moo", "two sounds are named moo"),
@@ -648,27 +468,22 @@ test "two names are taken with --each, which is said just after a repeat" with s
       ("x takes/Sounds.wav preview.wav", "the name sounds is taken"),
       ("x preview.wav takes/Sounds.wav", "the name preview is taken"),
     ] {
-      expect_refused("pack {arguments} -o toy --each --fit 4", refusal(message))
+      expect_refused("pack {arguments} -o toy --each --fit 4", refused(message))
     }
 
-    expect_packed("takes/Sounds.wav preview.wav")
+    expect_saved("pack takes/Sounds.wav preview.wav -o toy", packed("takes/Sounds.wav preview.wav"))
   })
 }
 
 test "a recording isn't replaced by its own preview" with scenarios {
-  with_tool(() => {
-    expect_refused(
-      "pack beep.wav -o . --each",
-      refusal("beep: the results would overwrite the recording"),
-    )
-  })
+  with_tool(() => { expect_refused("pack hum.wav -o . --each", overwrite("hum")) })
 }
 
 test "--each doesn't replace a take that isn't in the pack" with scenarios {
   with_tool(() => {
-    write_file("takes/moo.wav", tone_with_size(16))
-    write_file("moo.wav", beep())
-    expect_refused("pack beep.wav moo.wav -o takes --each", refusal("moo.wav isn't a preview"))
+    write_file("takes/moo.wav", bark())
+    write_file("moo.wav", hum())
+    expect_refused("pack hum.wav moo.wav -o takes --each", refused("moo.wav isn't a preview"))
     expect best_row(run_command("file takes/moo.wav -o other --volume 30"))
       == "1       -48.0 dB  order 3, strength 1.4, notch at 8000 Hz"
   })
@@ -676,8 +491,7 @@ test "--each doesn't replace a take that isn't in the pack" with scenarios {
 
 // Leaves the files of every kind of run in toy.
 fn fill_toy() {
-  write_file("tone.wav", tone_with_size(16))
-  for command in ["file beep.wav", "pack beep.wav tone.wav --each"] {
+  for command in ["file hum.wav", "pack hum.wav bark.wav --each"] {
     expect run_command("{command} -o toy --volume 20").exit_code == 0
   }
 }
@@ -690,7 +504,7 @@ fn lookalikes(saved: [u8], at: Size, change: u8) -> List<List<u8>> {
     edited,
     copy saved[..at % saved.size],
     concat([saved, [change]]),
-    concat([beep(), saved]),
+    concat([hum(), saved]),
     wav.encode(decode(saved)),
   ]
 }
@@ -699,19 +513,19 @@ test "--each replaces no file but a preview, however alike they are" (at: Size, 
     with scenarios {
   with_tool(() => {
     fill_toy()
-    for take_file in lookalikes(io.read("toy/tone.wav"), at, change) {
-      write_file("toy/tone.wav", take_file)
-      expect_refused("pack beep.wav tone.wav -o toy --each", refusal("tone.wav isn't a preview"))
+    for take_file in lookalikes(io.read("toy/bark.wav"), at, change) {
+      write_file("toy/bark.wav", take_file)
+      expect_refused("pack hum.wav bark.wav -o toy --each", refused("bark.wav isn't a preview"))
     }
   })
 }
 
 test "--each replaces any preview that the program saved" with scenarios {
-  name = each("preview.wav", "sounds.wav", "beep.wav", "tone.wav")
+  name = each("preview.wav", "sounds.wav", "hum.wav", "bark.wav")
   with_tool(() => {
     fill_toy()
-    write_file("toy/tone.wav", io.read("toy/{name}"))
-    expect_each_saved([("tone.wav", "tone")])
+    write_file("toy/bark.wav", io.read("toy/{name}"))
+    expect_saved("pack bark.wav -o toy --each", packed_each([("bark.wav", "bark")]))
   })
 }
 
@@ -737,31 +551,31 @@ test "--each replaces a preview again at another rate and volume" with scenarios
 test "the first sound's file that isn't a preview is the last refusal with 2" with scenarios {
   at_header = each(Occupant.nothing, Occupant.link_to_nothing)
   with_tool(() => {
-    for path in ["tone.wav", "dog.wav", "toy/tone.wav", "toy/dog.wav"] { write_file(path, beep()) }
-    io.make_folders("toy/beep.wav")
+    for path in ["bark.wav", "dog.wav", "toy/bark.wav", "toy/dog.wav"] { write_file(path, hum()) }
+    io.make_folders("toy/hum.wav")
     at_header.put_at("toy/sounds.h")
     for (arguments, message) in [
-      ("tone.wav x", "x: \"x\": no such file or folder"),
-      ("tone.wav toy/dog.wav", "dog: the results would overwrite the recording"),
-      ("tone.wav --fit 4", "the sounds need at least 40 bytes"),
-      ("beep.wav tone.wav dog.wav", "tone.wav isn't a preview"),
-      ("beep.wav dog.wav tone.wav", "dog.wav isn't a preview"),
+      ("bark.wav x", "x: \"x\": no such file or folder"),
+      ("bark.wav toy/dog.wav", "dog: {overwrite_message}"),
+      ("bark.wav --fit 4", "the sounds need at least 40 bytes"),
+      ("hum.wav bark.wav dog.wav", "bark.wav isn't a preview"),
+      ("hum.wav dog.wav bark.wav", "dog.wav isn't a preview"),
     ] {
-      expect_refused("pack {arguments} -o toy --each", refusal(message))
+      expect_refused("pack {arguments} -o toy --each", refused(message))
     }
   })
 }
 
 test "a folder at any of a run's names is named, and nothing changes" with scenarios {
   (command, name) = each(
-    ("file beep.wav", "pulses.bin"),
-    ("file beep.wav", "preview.wav"),
-    ("pack beep.wav", "sounds.h"),
-    ("pack beep.wav", "sounds.wav"),
-    ("pack beep.wav tone.wav --each", "sounds.h"),
-    ("pack beep.wav tone.wav --each", "sounds.wav"),
-    ("pack beep.wav tone.wav --each", "beep.wav"),
-    ("pack beep.wav tone.wav --each", "tone.wav"),
+    ("file hum.wav", "pulses.bin"),
+    ("file hum.wav", "preview.wav"),
+    ("pack hum.wav", "sounds.h"),
+    ("pack hum.wav", "sounds.wav"),
+    ("pack hum.wav bark.wav --each", "sounds.h"),
+    ("pack hum.wav bark.wav --each", "sounds.wav"),
+    ("pack hum.wav bark.wav --each", "hum.wav"),
+    ("pack hum.wav bark.wav --each", "bark.wav"),
   )
   (is_empty, has_linked_pulses) = (each(true, false), each(false, true))
   with_tool(() => {
@@ -780,32 +594,32 @@ test "a folder at any of a run's names is named, and nothing changes" with scena
     io.remove("toy/{name}")
     io.make_folders("toy/{name}")
     if not is_empty { write_file("toy/{name}/mine", "precious") }
-    expect_refused("{command} -o toy", folder_refusal("toy/{name}"))
+    expect_refused("{command} -o toy", blocked("\"toy/{name}\": it's a folder"))
 
     // Refusals with 2 come first.
-    expect_refused("file x -o toy", refusal("\"x\": no such file or folder"))
+    expect_refused("file x -o toy", refused("\"x\": no such file or folder"))
     expect_refused(
-      "pack beep.wav tone.wav -o toy --each --fit 4",
-      refusal("the sounds need at least 68 bytes"),
+      "pack hum.wav bark.wav -o toy --each --fit 4",
+      refused("the sounds need at least 68 bytes"),
     )
   })
 }
 
 test "a folder at a name that the run doesn't use is left alone" with scenarios {
   with_tool(() => {
-    for name in ["pulses.bin", "preview.wav", "beep.wav"] { io.make_folders("toy/{name}") }
-    expect_packed("beep.wav")
+    for name in ["pulses.bin", "preview.wav", "hum.wav"] { io.make_folders("toy/{name}") }
+    expect_saved("pack hum.wav -o toy", packed("hum.wav"))
   })
 }
 
 test "a pipe in place of the pulses costs no preview" with scenarios {
-  (command, name) = each(("file beep.wav", "pulses.bin"), ("pack beep.wav --each", "sounds.h"))
+  (command, name) = each(("file hum.wav", "pulses.bin"), ("pack hum.wav --each", "sounds.h"))
   with_tool(() => {
     fill_toy()
     io.remove("toy/{name}")
     file_details.make_pipe("toy/{name}", 0o644)
-    stderr = "buzzer: \"toy/{name}\": it's a pipe, a socket or a device that can't be used here\n"
-    expect_refused("{command} -o toy", CommandResult { exit_code: 3, stderr })
+    message = "\"toy/{name}\": it's a pipe, a socket or a device that can't be used here"
+    expect_refused("{command} -o toy", blocked(message))
   })
 }
 
@@ -818,82 +632,22 @@ test "no recording is replaced by any sound's preview, wherever it's listed" wit
   )
   owner = if name == "dog" { "" } else { "dog.wav" }
   sounds =
-    each("{source} {owner} x", "chirp beep.wav {source} x {owner}", "beep.wav {owner} {source}")
+    each("{source} {owner} x", "chirp hum.wav {source} x {owner}", "hum.wav {owner} {source}")
   with_tool(() => {
-    for path in ["dog.wav", "toy/dog.wav", "/dev/stdin"] { write_file(path, tone_with_size(16)) }
+    for path in ["dog.wav", "toy/dog.wav", "/dev/stdin"] { write_file(path, bark()) }
     file_details.make_symlink("toy/dog.wav", "link.wav")
     file_details.make_hard_link("toy/dog.wav", "hard.wav")
-    expect_refused(
-      "pack {sounds} -o toy --each --fit 4",
-      refusal("{name}: the results would overwrite the recording"),
-    )
+    expect_refused("pack {sounds} -o toy --each --fit 4", overwrite(name))
   })
 }
 
 test "with --each, a pack may use a copy of a preview, or another file in its folder"
     with scenarios {
   with_tool(() => {
-    for path in ["toy/beep.wav", "toy/Big Dog.wav"] { write_file(path, mark.added_to(beep())) }
-    expect_each_saved([("'toy/Big Dog.wav'", "big_dog"), ("beep.wav", "beep")])
-  })
-}
-
-test "whatever is at a preview's name, --each changes just the pack's files, or nothing"
-    with scenarios {
-  (at_header, at_own) = (each(Occupant.file, Occupant.link_to_file), each(Occupant.all))
-  folder = each("toy", "shortcut")
-  with_tool(() => {
-    for path in ["toy/mine.wav", "toy/sounds.wav"] { write_file(path, "precious") }
-    write_file("tone.wav", tone_with_size(16))
-    file_details.make_symlink("toy", "shortcut")
-    at_header.put_at("toy/sounds.h", :packed)
-    at_own.put_at("toy/tone.wav", :packed)
-    if at_own is :file | :hard_link {
-      expect_refused(
-        "pack beep.wav tone.wav -o {folder} --each",
-        refusal("tone.wav isn't a preview"),
-      )
-    } else if at_header is :file {
-      expect_each_saved([("beep.wav", "beep"), ("tone.wav", "tone")], folder: folder)
-    } else {
-      expect_refused("pack beep.wav tone.wav -o {folder} --each", CommandResult {
-        exit_code: 3,
-        stderr: "buzzer: sounds.h is a link\n",
-      })
-    }
-  })
-}
-
-test "packs with --each take turns" with scenarios {
-  with_tool(() => {
-    command = "pack beep.wav -o toy --each"
-    scenarios.check_concurrent(command, "{command} --volume 20")
-  })
-}
-
-// The contents of sounds.h, and then of the previews.
-fn each_files(folder: Str) -> List<List<u8>?> {
-  ["sounds.h", "sounds.wav", "beep.wav", "tone.wav"].map(name => read_file_bytes("{folder}/{name}"))
-}
-
-test "with --each, a pack that's cut short never mixes its files with another's" with scenarios {
-  command = "pack beep.wav tone.wav --each"
-  with_tool(() => {
-    write_file("tone.wav", tone_with_size(16))
-    expect run_command("{command} -o spare").exit_code == 0
-    expect run_command("{command} -o toy --volume 20").exit_code == 0
-    (earlier, finished) = (each_files("toy"), each_files("spare"))
-    for at, file in finished { expect file is not none and file != earlier[at] }
-
-    exit_code = simulate(() => run_command("{command} -o toy")).exit_code
-    left = each_files("toy")
-    whole = if left[0] == earlier[0] { earlier } else { finished }
-    expect left[0] == whole[0]
-    for at, file in left { expect file is none or file == whole[at] }
-    if exit_code == 0 { expect left == finished }
-
-    expect run_command("{command} -o toy").exit_code == 0
-    scenarios.power_loss()
-    expect each_files("toy") == finished
+    for path in ["toy/hum.wav", "toy/Big Dog.wav"] { write_file(path, mark.added_to(hum())) }
+    expect_saved("pack 'toy/Big Dog.wav' hum.wav -o toy --each", packed_each([
+      ("'toy/Big Dog.wav'", "big_dog"),
+      ("hum.wav", "hum"),
+    ]))
   })
 }
