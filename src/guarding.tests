@@ -71,7 +71,8 @@ test "a pack may use a copy of its preview, another pipe, or a lone sound's file
 // Each sound's own preview
 
 test "a recording isn't replaced by its own preview" with scenarios {
-  with_tool(() => { expect_refused("pack hum.wav -o . --each", overwrite("hum")) })
+  sounds = each("hum.wav", "chirp hum.wav")
+  with_tool(() => expect_refused("pack {sounds} -o . --each", overwrite("hum")))
 }
 
 test "no recording is replaced by any sound's preview, wherever it's listed" with scenarios {
@@ -89,6 +90,13 @@ test "no recording is replaced by any sound's preview, wherever it's listed" wit
     file_details.make_symlink("toy/dog.wav", "link.wav")
     file_details.make_hard_link("toy/dog.wav", "hard.wav")
     expect_refused("pack {sounds} -o toy --each --fit 4", overwrite(name))
+  })
+}
+
+test "a pipe is compared with a call's preview, even after another recording" with scenarios {
+  with_tool(() => {
+    for path in ["toy/chirp.wav", "/dev/stdin"] { write_file(path, bark()) }
+    expect_refused("pack bark.wav /dev/stdin chirp -o toy --each", overwrite("stdin"))
   })
 }
 

@@ -14,6 +14,7 @@ import ./shaping
 import ./signals { Stored }
 import ./takes { bark, hum, peep, recording_of, with_data_size }
 import ./wav
+import ./wav_files { format_body, stored_integer, wav_file }
 
 // The machine starts with two good recordings, hum.wav and bark.wav.
 pub fn with_tool(scene: fn()) {
@@ -81,6 +82,24 @@ test "a recording is trimmed before it's played" with scenarios {
   })
 }
 
+test "a stereo recording of 24 bits that's off center is played" with scenarios {
+  steps: List<Int> = [8, 4, 12, 6, 8, 4, 4, 0, 8, 4, 14, 4, 8, 5, 2, 4]
+  samples = steps.flat_map(step => stored_integer(step * 0x4_0000, 24))
+  with_tool(() => {
+    write_file("stereo.wav", wav_file(format_body(1, 24, 2, 4096), samples))
+    result = run_command("file stereo.wav -o toy --rate 100000 --volume 55")
+    expect best_row(result) == "1       -10.6 dB  order 1, strength 1.0"
+    expect result.stdout.ends_with("""
+        48       unstable  order 4, strength 1.2, notch at 10500 Hz
+
+      Winner: order 1, strength 1.0
+      Its error is 15.1 dB below simple thresholding's.
+      224 pulses at 100,000 a second last 0.00 s.
+
+      """)
+  })
+}
+
 // Packs
 
 fn big_dog() -> List<u8> {
@@ -144,6 +163,27 @@ test "--each adds the preview that each sound gets alone, and one line" with sce
     sounds = [("'takes/Peep - 2.wav'", "peep_2"), ("hum.wav", "hum"), (".wav", "_wav")]
     command = "pack 'takes/Peep - 2.wav' hum.wav .wav -o toy {flags} --each"
     expect_saved(command, packed_each(sounds, flags))
+  })
+}
+
+test "a pack of 8-bit samples and floats fills its flash, and lists its previews" with scenarios {
+  bytes: List<u8> = [64, 96, 64, 32, 64, 112, 64, 16]
+  floats: List<F32> = [0.5, 2.0, 0.5, 0.125, 0.5, 3.0, 0.75, 0.125, 0.5, 0.5]
+  stored = floats.flat_map(sample => copy sample.bits().le_bytes()[..])
+  with_tool(() => {
+    write_file("moo", wav_file(format_body(1, 8, rate: 4096), bytes))
+    write_file("takes/.wav", wav_file(format_body(3, 32, rate: 4096), stored))
+    stdout = """
+      moo: 32 bytes, -17.2 dB, order 2, strength 2.0, notch at 6500 Hz
+      _wav: 40 bytes, -16.3 dB, order 2, strength 1.2, notch at 6500 Hz
+      Rate: 125,000 pulses a second
+      Flash: 72 of 72 bytes
+      Previews: moo.wav, _wav.wav
+
+      """
+    expect run_command("pack ./moo takes/.wav -o toy --each --fit 72 --clock 8000000 --volume 24")
+      == CommandResult { stdout }
+    expect io.list_names("toy") == ["_wav.wav", "moo.wav", "sounds.h", "sounds.wav"]
   })
 }
 

@@ -118,6 +118,15 @@ test "a folder at pulses.bin costs no preview" with scenarios {
   })
 }
 
+test "a take is reported before a folder at sounds.h" with scenarios {
+  with_tool(() => {
+    write_file("toy/sounds.h/keep.txt", "mine\n")
+    write_file("toy/hum.wav", bark())
+    expect_refused("pack hum.wav -o toy --each", refused("hum.wav isn't a preview"))
+    expect_refused("pack hum.wav -o toy", blocked("\"toy/sounds.h\": it's a folder"))
+  })
+}
+
 test "a folder at any of a run's names is named, and nothing changes" with scenarios {
   (command, name) = each(
     ("file hum.wav", "pulses.bin"),

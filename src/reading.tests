@@ -28,6 +28,20 @@ test "bad input is refused, and nothing is saved" with scenarios {
   })
 }
 
+test "trimming hides neither a bad sample nor an empty recording" with scenarios {
+  var floats = List.filled(70, F32(0))
+  (floats[0], floats[61]) = (F32.infinity(), 0.5)
+  stored = floats.flat_map(sample => copy sample.bits().le_bytes()[..])
+  with_tool(() => {
+    write_file("bad.wav", wav_file(format_body(3, 32, rate: 4096), stored))
+    message = "can't use the recording: a sample is too large, or isn't a number"
+    expect_refused("file bad.wav -o toy --trim 10", refused(message))
+
+    write_file("none.wav", recording_of([]))
+    expect_refused("pack chirp none.wav -o toy --trim 10", refused("none: the recording is empty"))
+  })
+}
+
 test "silence and channels that cancel are refused" with scenarios {
   cancelling = [16_446, -16_446, -16_446, 16_446, 16_446, -16_446, -16_446, 16_446]
   recording = each(recording_of(cancelling, channels: 2), recording_of([0; 8]))
