@@ -19,7 +19,8 @@ test "a recording isn't overwritten" with scenarios {
   })
 }
 
-// The simulated /dev/stdin is a device, which has to be filled first. test/run.sh has real pipes.
+// The simulated /dev/stdin is a device, which has to be filled first. test/overwriting.py has
+// pipes.
 test "a recording is refused just if it may have come from one of the two files" (at: Size)
     with scenarios {
   (source, output) = (each("/dev/stdin", "hum.wav"), each("toy/preview.wav", "toy/pulses.bin"))

@@ -30,7 +30,7 @@ def link_toy():
 
 
 def run_with(links, command, start="."):
-    """Returns the result of a run in `start`, within a new folder, and the files that it changed."""
+    """Returns the result of a run from `start` in a new folder, and the files that it changed."""
     start_with_library()
     os.mkdir("toy")
     record_blip("library/spare.wav", 1)
